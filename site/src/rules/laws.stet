@@ -1,0 +1,69 @@
+// The laws that the idealized parts obey. They say what a right answer is, and not how to find it.
+import ./circuit { Branch, Node, Part, node_count }
+
+pub const battery_volts = 12
+
+// This is the battery's built-in limit, which holds even a dead short to 12 mA.
+pub const battery_kilohms = 1
+
+// Everything that's connected: the tin's parts, the spare leads, and the battery's two clips.
+pub data Network { branches: List<Branch>, red: Node, black: Node }
+
+// The volts at each node, and the milliamps in each branch and in the meter. They're fractions,
+// which all have `scale` as their denominator.
+pub data Flow { scale: Int, volts: [Int; node_count], currents: List<Int>, meter: Int }
+
+pub fn drop_across(branch: Branch, volts: [Int; node_count]) -> Int {
+  volts[Int(branch.from())] - volts[Int(branch.to())]
+}
+
+pub fn allows(part: Part, drop: Int, current: Int) -> Bool {
+  match part {
+    :wire => drop == 0
+    :resistor(kilohms) => drop == kilohms * current
+    :diode => (drop == 0 and current >= 0) or (drop < 0 and current == 0)
+  }
+}
+
+// How much a current from one node to another takes away from `node`.
+pub fn taken_from(node: Node, from: Node, to: Node, current: Int) -> Int {
+  (if node == from { current } else { 0 }) - (if node == to { current } else { 0 })
+}
+
+// The current that leaves a node by the first `count` branches.
+pub fn outflow(node: Node, branches: [Branch], currents: [Int], count: Size) -> Int {
+  require count <= branches.size, count <= currents.size
+
+  if count == 0 { return 0 }
+  last = branches[count - 1]
+  outflow(node, branches, currents, count - 1)
+    + taken_from(node, last.from(), last.to(), currents[count - 1])
+}
+
+pub fn is_lawful(network: Network, flow: Flow) -> Bool {
+  flow.scale > 0
+    and flow.currents.size == network.branches.size
+    and battery_allows(network, flow)
+    and parts_allow(network.branches, flow)
+    and Node.all.all(node => is_balanced(network, flow, node))
+}
+
+fn battery_allows(network: Network, flow: Flow) -> Bool {
+  across_clips = flow.volts[Int(network.red)] - flow.volts[Int(network.black)]
+  across_clips == battery_volts * flow.scale - battery_kilohms * flow.meter
+}
+
+fn parts_allow(branches: [Branch], flow: Flow) -> Bool {
+  for index, branch in branches {
+    drop = drop_across(branch, flow.volts)
+    if not allows(branch.part, drop, flow.currents[index]) { return false }
+  }
+
+  true
+}
+
+// Kirchhoff's law: what the battery brings to a node, the branches carry away.
+fn is_balanced(network: Network, flow: Flow, node: Node) -> Bool {
+  supplied = taken_from(node, network.red, network.black, flow.meter)
+  outflow(node, network.branches, flow.currents, network.branches.size) == supplied
+}
