@@ -1,5 +1,6 @@
 // The laws that the idealized parts obey. They say what a right answer is, and not how to find it.
 import ./circuit { Branch, Node, Part, node_count }
+import ./physics
 
 pub const battery_volts = 12
 
@@ -17,7 +18,7 @@ pub fn drop_across(branch: Branch, volts: [Int; node_count]) -> Int {
   volts[Int(branch.from())] - volts[Int(branch.to())]
 }
 
-pub fn allows(part: Part, drop: Int, current: Int) -> Bool {
+fn allows(part: Part, drop: Int, current: Int) -> Bool {
   match part {
     :wire => drop == 0
     :resistor(kilohms) => drop == kilohms * current
@@ -26,13 +27,14 @@ pub fn allows(part: Part, drop: Int, current: Int) -> Bool {
 }
 
 // How much a current from one node to another takes away from `node`.
-pub fn taken_from(node: Node, from: Node, to: Node, current: Int) -> Int {
+fn taken_from(node: Node, from: Node, to: Node, current: Int) -> Int {
   (if node == from { current } else { 0 }) - (if node == to { current } else { 0 })
 }
 
 // The current that leaves a node by the first `count` branches.
-pub fn outflow(node: Node, branches: [Branch], currents: [Int], count: Size) -> Int {
+fn outflow(node: Node, branches: [Branch], currents: [Int], count: Size) -> Int {
   require count <= branches.size, count <= currents.size
+  claim result == physics.leaving(node, branches, currents, count)
 
   if count == 0 { return 0 }
   last = branches[count - 1]
@@ -41,6 +43,8 @@ pub fn outflow(node: Node, branches: [Branch], currents: [Int], count: Size) -> 
 }
 
 pub fn is_lawful(network: Network, flow: Flow) -> Bool {
+  claim result == physics.obeys_laws(network, flow)
+
   flow.scale > 0
     and flow.currents.size == network.branches.size
     and battery_allows(network, flow)

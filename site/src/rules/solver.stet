@@ -5,6 +5,7 @@ import ./fraction { Fraction }
 import ./hookup { Hookup }
 import ./laws { Flow, Network, battery_kilohms, battery_volts, drop_across, is_lawful }
 import ./nodal { Equations, Solution }
+import ./physics { obeys_laws, shorts_are_harmless, the_laws_allow_one_reading }
 
 // Every resistance divides this, which makes every conductance a whole number.
 const common_kilohms = 6
@@ -16,7 +17,23 @@ pub fn network_of(circuit: Circuit, hookup: Hookup) -> Network {
 
 // What the meter shows, in milliamps.
 pub fn reading(circuit: Circuit, hookup: Hookup) -> Fraction {
-  flow = solve(network_of(circuit, hookup))
+  claim every lawful: Flow {
+    if obeys_laws(network_of(circuit, hookup), lawful) {
+      result.top * lawful.scale == lawful.meter * result.bottom
+    }
+  }
+
+  claim 0 <= result.top <= 12 * result.bottom
+
+  network = network_of(circuit, hookup)
+  flow = solve(network)
+  proof shorts_are_harmless(network, flow)
+  prove every lawful: Flow {
+    if obeys_laws(network, lawful) { flow.meter * lawful.scale == lawful.meter * flow.scale }
+  } by {
+    the_laws_allow_one_reading(network, flow, lawful)
+  }
+
   Fraction(flow.meter, flow.scale)
 }
 
@@ -27,7 +44,7 @@ pub fn apparent_kilohms(milliamps: Fraction) -> Fraction? {
 }
 
 pub fn solve(network: Network) -> Flow {
-  claim is_lawful(network, result)
+  claim obeys_laws(network, result)
 
   diode_count = network.branches.count(branch => branch.part == :diode)
   for guess in 0..1 << diode_count {
