@@ -1,0 +1,28 @@
+// Decides whether a drawing is right, by how it behaves and never by how it looks.
+import ./circuit { Circuit }
+import ./hookup { Hookup, every_hookup }
+import ./solver { reading }
+
+pub type Verdict = accepted | exposed(Hookup)
+
+pub fn judge(contents: Circuit, drawing: Circuit) -> Verdict {
+  claim (result == :accepted)
+    == (every hookup: Hookup { reading(drawing, hookup) == reading(contents, hookup) })
+  claim if result is :exposed(hookup) { reading(drawing, hookup) != reading(contents, hookup) }
+
+  // Nobody who draws just what's in the tin is told that they're wrong.
+  claim if identical(drawing, contents) { result == :accepted }
+
+  match first_difference(contents, drawing, every_hookup()) {
+    some(hookup) => :exposed(hookup)
+    none => :accepted
+  }
+}
+
+pub fn first_difference(a: Circuit, b: Circuit, hookups: [Hookup]) -> Hookup? {
+  for hookup in hookups {
+    if reading(a, hookup) != reading(b, hookup) { return hookup }
+  }
+
+  none
+}
