@@ -1,4 +1,4 @@
-import ./examples { diode, resistor, wire, wired }
+import ./wiring { diode, resistor, wire, wired }
 import ./stock { Stock }
 
 const one_resistor = Stock { parts: [:resistor(1), :resistor(2)], count: 1 }

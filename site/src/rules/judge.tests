@@ -1,5 +1,5 @@
 import ./circuit { Branch }
-import ./examples { diode, resistor, reversed_diode, wire, wired }
+import ./wiring { diode, resistor, reversed_diode, wire, wired }
 
 test "a triangle is accepted for the star that it equals" {
   star = wired([resistor(:a_tag, 1), resistor(:b_tag, 1), resistor(:c_tag, 1)])

@@ -1,4 +1,4 @@
-import ./examples { diode, resistor, reversed_diode, wire, wired }
+import ./wiring { diode, resistor, reversed_diode, wire, wired }
 import ./hookup { useful_hookups }
 
 const a_to_b = Hookup { red: :a, black: :b }

@@ -1,4 +1,4 @@
-import ./examples { diode, resistor, wire, wired }
+import ./wiring { diode, resistor, wire, wired }
 
 const mixed = Stock { parts: [:diode, :diode, :resistor(2), :wire], count: 2 }
 

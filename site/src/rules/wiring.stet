@@ -1,4 +1,4 @@
-// Short ways for tests to write circuits.
+// Short ways to write a circuit out by hand.
 import ./circuit { Branch, Circuit, Kilohms, Place }
 
 pub fn wired(branches: [Branch]) -> Circuit {
