@@ -1,0 +1,75 @@
+// One student's work on one tin, from the first reading until the lid comes off.
+import json { Json }
+import ./circuit { Circuit }
+import ./deduction { Measurement }
+import ./fraction { Fraction }
+import ./hookup { Hookup }
+import ./judge { Verdict, judge }
+import ./solver { reading }
+
+pub type Attempt {
+  // This is private, so the page can learn of it only by measuring or by prying.
+  contents: Circuit,
+  pub readonly tried: List<Hookup> = [],
+  pub readonly drawing: Circuit = Circuit(),
+  pub readonly took_hint: Bool = false,
+  pub readonly is_open: Bool = false,
+}
+
+pub Attempt is Json
+
+pub fn Attempt.new(take contents: Circuit) -> Attempt { Attempt { contents } }
+
+pub fn Attempt.has_tried(self, hookup: Hookup) -> Bool {
+  @tried.any(tried => tried.is_like(hookup))
+}
+
+// It costs nothing to repeat a hookup, or to measure an open tin.
+pub fn Attempt.measure(edit self, hookup: Hookup) {
+  spec is_free = old @is_open or old @has_tried(hookup)
+  claim @tried == (if is_free { old @tried } else { old @tried + [hookup] })
+  claim identical(self, Attempt { ..old self, tried: @tried })
+
+  if not @is_open and not @has_tried(hookup) { @tried.push(hookup) }
+}
+
+// What the meter shows for a hookup. It gives nothing away that hasn't been counted.
+pub fn Attempt.meter(self, hookup: Hookup) -> Fraction? {
+  claim (result is not none) == (@is_open or @has_tried(hookup))
+  claim if result is some(shown) { shown == reading(@contents, hookup) }
+
+  if @is_open or @has_tried(hookup) { reading(@contents, hookup) } else { none }
+}
+
+pub fn Attempt.measurements(self) -> List<Measurement> {
+  @tried.map(hookup => Measurement { hookup, milliamps: reading(@contents, hookup) })
+}
+
+pub fn Attempt.draw(edit self, take drawing: Circuit) {
+  // Nobody can look inside and then mend their drawing.
+  claim identical(self, if old @is_open { old self } else { Attempt { ..old self, drawing } })
+
+  if not @is_open { @drawing = drawing }
+}
+
+pub fn Attempt.take_hint(edit self) {
+  claim identical(self, Attempt { ..old self, took_hint: old @took_hint or not @is_open })
+
+  if not @is_open { @took_hint = true }
+}
+
+pub fn Attempt.pry(edit self) {
+  claim identical(self, Attempt { ..old self, is_open: true })
+
+  @is_open = true
+}
+
+pub data Opened { contents: Circuit, verdict: Verdict }
+
+pub fn Attempt.opened(self) -> Opened? {
+  claim (result is not none) == @is_open
+  claim if result is some(opened) { opened.verdict == judge(@contents, @drawing) }
+
+  if not @is_open { return none }
+  Opened { contents: @contents, verdict: judge(@contents, @drawing) }
+}

@@ -1,0 +1,51 @@
+// All that's kept between visits: the work on each tin, and the best score for each.
+import json { Json }
+import ./attempt { Attempt }
+import ./shelf { Tin }
+
+// There's a star for each of these, but none unless the drawing is right.
+pub data Score { is_right: Bool, is_within_par: Bool, is_unaided: Bool }
+
+pub type Stars = Int where 0 <= it <= 3
+
+pub fn Score.stars(self) -> Stars { [@is_right, @is_within_par, @is_unaided].count(it => it) }
+
+pub fn score(attempt: Attempt, par: Int) -> Score {
+  is_right = attempt.opened()?.verdict == :accepted
+  Score {
+    is_right,
+    is_within_par: is_right and attempt.tried.size <= par,
+    is_unaided: is_right and not attempt.took_hint,
+  }
+}
+
+pub data Entry { batch: Int = 1, attempt: Attempt, best: Stars = 0 }
+
+pub type Progress { pub tin: Tin = :peppermints, entries: Map<Tin, Entry> = Map() }
+
+pub Entry is Json
+pub Progress is Json
+
+pub fn Progress.new() -> Progress { Progress {} }
+
+pub fn Progress.entry(self, tin: Tin) -> Entry {
+  @entries.get(tin) else Entry { attempt: Attempt(tin.contents(1)) }
+}
+
+pub fn Progress.total_stars(self) -> Int { Tin.all.sum(tin => @entry(tin).best) }
+
+// Makes a change to the work on a tin, and keeps any stars that it earns.
+pub fn Progress.work_on(edit self, tin: Tin, change: pure fn(edit Attempt)) {
+  var entry = @entry(tin)
+  change(edit entry.attempt)
+  entry.best = max(entry.best, score(entry.attempt, tin.par()).stars())
+  @entries[tin] = entry
+}
+
+// Swaps an opened tin for a sealed one from the next batch. Unfinished work is never thrown away.
+pub fn Progress.replace(edit self, tin: Tin) {
+  entry = @entry(tin)
+  if not entry.attempt.is_open { return }
+  batch = entry.batch + 1
+  @entries[tin] = Entry { batch, attempt: Attempt(tin.contents(batch)), best: entry.best }
+}
