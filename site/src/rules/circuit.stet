@@ -73,7 +73,7 @@ pub fn Circuit.at(self, place: Place) -> Branch? {
 }
 
 // The new branch replaces whatever was in its place.
-pub fn Circuit.adding(self, branch: Branch) -> Circuit {
+pub fn Circuit.adding(take self, branch: Branch) -> Circuit {
   var branches = @branches
   match branches.find_where(other => other.place == branch.place) {
     some(index) => branches[index] = branch

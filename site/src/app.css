@@ -1,0 +1,34 @@
+.page {
+  max-width: 100rem;
+  margin-inline: auto;
+  padding: 0.75rem clamp(0.6rem, 2vw, 1.75rem) 2rem;
+  background: none;
+}
+
+header {
+  display: flex;
+  flex-wrap: wrap;
+  align-items: center;
+  gap: 0.5rem;
+  margin-bottom: 0.9rem;
+}
+
+h1 { margin-right: auto; font-size: clamp(1.3rem, 4vw, 1.7rem); color: var(--paper) }
+h1 em { font-weight: normal; color: var(--brass) }
+
+main {
+  display: grid;
+  grid-template-columns: minmax(0, 11fr) minmax(0, 11fr) minmax(0, 9fr);
+  align-items: start;
+  gap: 1.25rem;
+}
+
+.column { display: grid; grid-template-columns: minmax(0, 1fr); gap: 0.8rem }
+
+@media (width < 1180px) {
+  main { grid-template-columns: repeat(2, minmax(0, 1fr)) }
+}
+
+@media (width < 740px) {
+  main { grid-template-columns: minmax(0, 1fr) }
+}

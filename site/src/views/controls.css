@@ -1,0 +1,25 @@
+.clips, .choices, .actions { display: flex; align-items: center; gap: 0.25rem }
+.clips .choices { flex: 1 }
+
+.choices span { min-width: 2.9rem; font-size: 0.8rem; white-space: nowrap; color: #c3d4cd }
+
+.choices button {
+  flex: 1;
+  min-width: 0;
+  padding-inline: 0;
+  border: 1px solid #ffffff26;
+  background: #ffffff0f;
+  color: var(--paper);
+}
+
+.choices button:hover { background: #ffffff26 }
+.choices button[aria-pressed="true"] { border-color: #ffffffb0; font-weight: bold }
+.choices .red[aria-pressed="true"] { background: #c93a2b; color: white }
+.choices .black[aria-pressed="true"] { background: var(--black); color: white }
+.choices .yellow[aria-pressed="true"] { background: var(--yellow); color: black }
+.choices .green[aria-pressed="true"] { background: var(--green); color: black }
+
+.actions { gap: 0.5rem }
+.actions button { min-height: 2.75rem }
+.actions .primary { flex: 1; font-size: 1.05rem }
+.caption { min-height: 2lh; font-size: 0.9rem; text-align: center; color: #dbe7e1 }

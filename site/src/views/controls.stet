@@ -1,0 +1,63 @@
+// The buttons below the bench, which set up a hookup and take its reading.
+import icons { Icon }
+import ../rules/fraction { Fraction }
+import ../rules/hookup { Clip, span_label, spans, terminals }
+import ../rules/solver { apparent_kilohms }
+import ../session
+
+pub view Controls() {
+  <div class="clips">
+    <ClipButtons clip={:red} title="Red +"/>
+    <button class="icon ghost" aria-label="Swap the clips" on.click={session.hook_up(session.hooked.reversed())}>
+      <Icon name={icons.arrow_left_right}/>
+    </button>
+    <ClipButtons clip={:black} title="Black −"/>
+  </div>
+  <LeadButtons/>
+  <div class="actions">
+    <button class="primary" aria-disabled={session.meter is not none} on.click={session.measure()}>
+      <Icon name={icons.gauge}/>"Take a reading"
+    </button>
+  </div>
+  <p class="caption" role="status">{caption(session.meter, session.hooked.is_short())}</p>
+}
+
+view ClipButtons(clip: Clip, title: Str) {
+  <div class="choices" role="group" aria-label={title}>
+    <span>{title}</span>
+    for terminal in terminals {
+      <button
+        class={clip.name}
+        aria-label="Put the {clip.name} clip on {terminal.label}"
+        aria-pressed={session.hooked.terminal_of(clip) == terminal}
+        on.click={session.move_clip(clip, terminal)}
+      >
+        {terminal.label}
+      </button>
+    }
+  </div>
+}
+
+view LeadButtons() {
+  <div class="choices" role="group" aria-label="Spare leads">
+    <span>"Bridge"</span>
+    for span in spans {
+      <button
+        class={if session.hooked.green == span { "green" } else { "yellow" }}
+        aria-label="Bridge {span_label(span)}"
+        aria-pressed={session.hooked.bridges(span)}
+        on.click={session.toggle_lead(span)}
+      >
+        {span_label(span)}
+      </button>
+    }
+  </div>
+}
+
+fn caption(meter: Fraction?, is_short: Bool) -> Text {
+  if is_short { return "The spare leads short the battery. That's harmless, but tells you nothing." }
+  milliamps = meter else return "Choose where the clips go, and take a reading."
+  kilohms = apparent_kilohms(milliamps) else return "0 mA: there's no way from red to black."
+  likeness = if kilohms.top == 0 { "a plain wire" } else { "{kilohms.text()} kΩ" }
+  "{milliamps.text()} mA: from red to black, the tin acts like {likeness}."
+}
