@@ -31,3 +31,18 @@ svg text {
   dominant-baseline: central;
   user-select: none;
 }
+
+.paper {
+  display: grid;
+  grid-template-columns: minmax(0, 1fr);
+  align-content: start;
+  gap: 0.6rem;
+  padding: 0.8rem 1rem 1rem;
+  border-radius: 5px;
+  background: var(--paper);
+  color: #2d2921;
+  box-shadow: 0 5px 14px #00000059;
+}
+
+.paper > header { display: flex; flex-wrap: wrap; align-items: center; gap: 0.15rem 0.4rem }
+.paper > header h2 { margin-right: auto }

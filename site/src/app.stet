@@ -1,12 +1,15 @@
 import widgets/toasts
 import ./views/bench { Bench }
 import ./views/controls { Controls }
+import ./views/parts_list { PartsList }
+import ./views/sketch { Sketch }
 
 view Page() {
   <div class="page dark">
     <header><h1>"Four Terminals, " <em>"One Sealed Tin"</em></h1></header>
     <main>
       <section class="column" aria-label="The bench"><Bench/><Controls/></section>
+      <div class="column"><PartsList/><Sketch/></div>
     </main>
     <toasts.ToastList/>
   </div>

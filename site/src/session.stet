@@ -1,19 +1,27 @@
 // The page's state, and the only functions that change it.
+import extra/undo
 import storage
 import widgets/toasts
+import ./rules/circuit { Circuit, Place }
 import ./rules/hookup { Clip, Hookup, Span, Terminal }
+import ./rules/pencil { Tool }
 import ./rules/progress { Progress }
 
 const first_hookup = Hookup { red: :a, black: :b }
 
-live saved = storage.slot("sealed-tin", Progress())
+live saved = storage.slot("sealed-tin", Progress(), on.outside_change: @history.clear())
 
 pub live tin = @saved.value.tin
 pub live entry = @saved.value.entry(@tin)
 pub live attempt = @entry.attempt
+pub live stock = @tin.stock()
+pub live drawing = @attempt.drawing
 
 pub var hooked = first_hookup
 pub live meter = @attempt.meter(@hooked)
+
+pub var tool = Tool.pencil(:resistor(1))
+pub var history = undo.History<Circuit>.new()
 
 pub fn hook_up(hookup: Hookup) { @hooked = hookup }
 
@@ -29,4 +37,30 @@ pub fn toggle_lead(span: Span) {
 pub fn measure() {
   (chosen, hookup) = (@tin, @hooked)
   @saved.change(it => it.work_on(chosen, work => work.measure(hookup)))
+}
+
+pub fn choose_tool(chosen: Tool) { @tool = chosen }
+
+pub fn use_tool(place: Place) { redraw(@tool.apply(@drawing, place)) }
+pub fn clear_drawing() { redraw(Circuit()) }
+
+fn redraw(next: Circuit) {
+  if next == @drawing { return }
+  @history.record(@drawing)
+  save_drawing(next)
+}
+
+pub fn undo_drawing() {
+  var circuit = copy @drawing
+  if @history.undo(edit circuit) { save_drawing(circuit) }
+}
+
+pub fn redo_drawing() {
+  var circuit = copy @drawing
+  if @history.redo(edit circuit) { save_drawing(circuit) }
+}
+
+fn save_drawing(circuit: Circuit) {
+  chosen = @tin
+  @saved.change(it => it.work_on(chosen, work => work.draw(circuit)))
 }

@@ -30,3 +30,18 @@ pub table slogan(tin: Tin) -> Str {
   :bridge_mints => "By Wheatstone & Sons"
   :black_treacle => "Perfectly opaque"
 }
+
+pub table advice(tin: Tin) -> Str {
+  :peppermints => "One resistor joins two of the terminals. Which one, and where? Bridging terminals lets you search several places at once."
+  :fish_hooks => "A diode passes current only the way that its arrow points. A reading of 0 may just mean that the clips are the wrong way round."
+  :pear_drops => "Resistors in a row add up, so 3 kΩ between two terminals might be 1 and 2 by way of a third."
+  :fuse_wire => "A wire makes two terminals into one. Resistors side by side pass more than either: a and b act like ab ÷ (a + b)."
+  :sardines => "With no resistors, each reading is all or nothing. Ask questions that could go either way."
+  :mustard => "Current takes every path that it can. A spare lead across a part takes that part out of the sum."
+  :shortbread => "Each diode is a wire one way and a gap the other, so this is really several circuits in one."
+  :star_anise => "Three equal resistors that meet at the tag act just like a triangle of ones three times the size. Either drawing will do."
+  :boot_polish => "A diode and a resistor in a row read the same in either order, until something else joins between them."
+  :gunpowder_tea => "Four diodes can steer current through a resistor the same way, whichever way round the battery is."
+  :bridge_mints => "Five resistors, six places. With both spare leads on, all that's left is side by side, and much easier to add up."
+  :black_treacle => "Two diodes, two resistors and a hidden joint. You've met every trick, and here they all are at once."
+}

@@ -1,0 +1,53 @@
+.tools { display: flex; gap: 0.25rem }
+
+.tools button {
+  flex: 1;
+  flex-direction: column;
+  gap: 0.1rem;
+  min-width: 0;
+  padding: 0.4rem 0.15rem 0.25rem;
+  font-size: 0.8rem;
+  color: var(--ink);
+}
+
+.tools button :global(svg) { width: 100%; height: 1.15rem }
+.tools button[aria-pressed="true"] { background: var(--ink); color: white }
+
+.graph-paper {
+  position: relative;
+  border-radius: 4px;
+  outline: 1px solid #22335c26;
+  background:
+    linear-gradient(#22335c12 1px, transparent 0) 0 0 / 16px 16px,
+    linear-gradient(90deg, #22335c12 1px, transparent 0) 0 0 / 16px 16px,
+    #fffdf6;
+  color: var(--ink);
+}
+
+.graph-paper svg { display: block; width: 100%; pointer-events: none }
+text { fill: currentColor; font-size: 17px; font-weight: bold }
+.note { fill: #5b6684; font: italic 18px var(--font-heading) }
+
+.reach { fill: none; stroke: transparent; stroke-width: 22; pointer-events: stroke; cursor: pointer }
+.vacancy { fill: none; stroke: #8f9ab5; stroke-width: 1.5 }
+.guide { stroke-dasharray: 3 6 }
+.halo { fill: none; stroke: #fffdf6; stroke-width: 13 }
+.line { fill: none; stroke: currentColor; stroke-width: 3; stroke-linejoin: round }
+
+.ring circle { fill: #fffdf6; stroke: currentColor; stroke-width: 3 }
+.ring text { font: bold 21px var(--font-heading) }
+
+.seat {
+  position: absolute;
+  width: 11%;
+  min-height: 0;
+  aspect-ratio: 1;
+  translate: -50% -50%;
+  border-radius: 50%;
+  background: none;
+  touch-action: manipulation;
+}
+
+@media (hover: hover) {
+  .seat:enabled:hover { background: #e0b04c38 }
+}

@@ -1,0 +1,129 @@
+// The sheet on which the student draws a circuit.
+import icons { Icon }
+import ../rules/circuit { Branch, Place, places }
+import ../rules/hookup { Terminal, terminals }
+import ../rules/pencil { tools }
+import ../session
+import ./layout { Route, plan_height, plan_width, position, route }
+import ./parts { Symbol, part_length }
+
+pub view Sketch() {
+  <section class="paper light" aria-label="Your drawing">
+    <header><h2>"Your drawing"</h2><HistoryButtons/></header>
+    <Tools/>
+    <Sheet/>
+  </section>
+}
+
+view HistoryButtons() {
+  <button
+    class="icon ghost small"
+    aria-label="Undo"
+    disabled={not session.history.can_undo()}
+    on.click={session.undo_drawing()}
+  >
+    <Icon name={icons.undo_2}/>
+  </button>
+  <button
+    class="icon ghost small"
+    aria-label="Redo"
+    disabled={not session.history.can_redo()}
+    on.click={session.redo_drawing()}
+  >
+    <Icon name={icons.redo_2}/>
+  </button>
+  <button
+    class="ghost small"
+    disabled={session.drawing.branches.is_empty()}
+    on.click={session.clear_drawing()}
+  >
+    "Clear"
+  </button>
+}
+
+view Tools() {
+  <div class="tools" role="group" aria-label="Part to draw">
+    for index, tool in tools key index {
+      <button aria-pressed={session.tool == tool} on.click={session.choose_tool(tool)}>
+        match tool {
+          :pencil(part) => {
+            <svg viewBox="-32 -15 64 30" aria-hidden="true"><Symbol part={part}/></svg>
+            {part.label()}
+          }
+          :eraser => { <Icon name={icons.eraser}/> "erase" }
+        }
+      </button>
+    }
+  </div>
+}
+
+view Sheet() {
+  has_tag = session.stock.has_tag
+
+  <div class="graph-paper">
+    <svg viewBox="0 0 {plan_width} {plan_height}" aria-hidden="true">
+      <text class="note" x="280" y="20">{instruction()}</text>
+      for place in places(has_tag) {
+        <path class="reach" d={route(place, has_tag).path()} on.click={session.use_tool(place)}/>
+        if session.drawing.at(place) is none { <Vacancy route={route(place, has_tag)}/> }
+      }
+      for branch in session.drawing.branches {
+        <Inked branch={branch} route={route(branch.place, has_tag)}/>
+      }
+      for terminal in terminals { <Ring terminal={terminal}/> }
+      if has_tag {
+        <g transform="translate({position(:tag).text()})">
+          <circle r="8" fill="currentColor"/><text class="note" y="-26">"tag"</text>
+        </g>
+      }
+    </svg>
+    for place in places(has_tag) {
+      seat = route(place, has_tag).seat
+      <button
+        class="plain seat"
+        aria-label={seat_label(place)}
+        style.left="{seat.x * 100.0 / plan_width}%"
+        style.top="{seat.y * 100.0 / plan_height}%"
+        on.click={session.use_tool(place)}
+      ></button>
+    }
+  </div>
+}
+
+fn instruction() -> Text {
+  match session.tool {
+    :eraser => "Pick a part to rub it out."
+    :pencil(:diode) => "Pick a place for a diode, and again to turn it round."
+    :pencil(:wire) => "Pick a place for a wire."
+    :pencil(part) => "Pick a place for a {part.label()} resistor."
+  }
+}
+
+fn seat_label(place: Place) -> Text {
+  session.drawing.at(place)?.label() else "Draw between {place.start.label} and {place.end.label}"
+}
+
+view Vacancy(route: Route) {
+  <g class="vacancy">
+    <path class="guide" d={route.path(gap: 30.0)}/>
+    <g transform="translate({route.seat.text()})"><circle r="13"/><path d="M-5 0H5M0-5V5"/></g>
+  </g>
+}
+
+view Inked(branch: Branch, route: Route) {
+  <g class="inked">
+    // The halo shows that lines which cross aren't joined.
+    <path class="halo" d={route.path(gap: part_length)}/>
+    <path class="line" d={route.path(gap: part_length)}/>
+    <g class="part" transform={route.placing(branch)}><Symbol part={branch.part}/></g>
+    if branch.part is :resistor(_) {
+      <text x={route.label.x} y={route.label.y}>{branch.part.label()}</text>
+    }
+  </g>
+}
+
+view Ring(terminal: Terminal) {
+  <g class="ring" transform="translate({position(terminal).text()})">
+    <circle r="19"/><text>{terminal.label}</text>
+  </g>
+}

@@ -1,0 +1,43 @@
+import test_tabs { css, open_tab }
+
+with test_tabs
+
+test "a resistor is drawn between the terminals that were picked" {
+  tab = open_tab("/")
+  tab.click(css(".tools button", text: "3 kΩ"))
+  tab.click("Draw between A and D")
+  expect tab.texts(css(".inked text")) == ["3 kΩ"]
+  expect tab.attribute(css(".inked .line"), "d") == "M145 80L145 152M145 208L145 280"
+}
+
+test "a second click turns a diode round" {
+  tab = open_tab("/")
+  tab.click("diode")
+  tab.click("Draw between B and C")
+  expect tab.attribute(css(".inked .part"), "transform") == "translate(415 180) rotate(90.0)"
+  tab.click("diode from B to C")
+  expect tab.attribute(css(".inked .part"), "transform") == "translate(415 180) rotate(270.0)"
+  expect tab.is_visible("diode from C to B")
+}
+
+test "clearing can be undone, and the drawing outlasts a reload" {
+  tab = open_tab("/")
+  for target in ["Draw between A and B", "Draw between C and D", "Clear"] { tab.click(target) }
+  expect tab.count(css(".inked")) == 0
+  for target in ["Undo", "Undo", "Undo", "Redo"] { tab.click(target) }
+  tab.reload()
+  expect tab.count(css(".inked")) == 1 and tab.is_visible("1 kΩ between A and B")
+}
+
+test "Undo can't erase what another tab drew" {
+  (first, second) = (open_tab("/"), open_tab("/"))
+  first.click("Draw between A and B")
+  second.click("Draw between C and D")
+  expect first.count(css(".inked")) == 2 and first.is_disabled("Undo")
+}
+
+test "the slip lists what might be inside" {
+  tab = open_tab("/")
+  expect tab.texts(css(".slip li")) == ["1 kΩ", "2 kΩ", "3 kΩ"]
+  expect tab.is_visible("Exactly 1 of these")
+}
