@@ -27,6 +27,7 @@ main {
 
 @media (width < 1180px) {
   main { grid-template-columns: repeat(2, minmax(0, 1fr)) }
+  .notes { grid-column: 1 / -1 }
 }
 
 @media (width < 740px) {

@@ -1,6 +1,8 @@
 import widgets/toasts
+import widgets/tooltips
 import ./views/bench { Bench }
 import ./views/controls { Controls }
+import ./views/notebook { Notebook }
 import ./views/parts_list { PartsList }
 import ./views/sketch { Sketch }
 
@@ -10,7 +12,9 @@ view Page() {
     <main>
       <section class="column" aria-label="The bench"><Bench/><Controls/></section>
       <div class="column"><PartsList/><Sketch/></div>
+      <div class="column notes"><Notebook/></div>
     </main>
     <toasts.ToastList/>
+    <tooltips.Tooltips/>
   </div>
 }

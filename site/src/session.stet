@@ -3,6 +3,7 @@ import extra/undo
 import storage
 import widgets/toasts
 import ./rules/circuit { Circuit, Place }
+import ./rules/deduction { deduce, is_settled, most_telling }
 import ./rules/hookup { Clip, Hookup, Span, Terminal }
 import ./rules/pencil { Tool }
 import ./rules/progress { Progress }
@@ -16,6 +17,11 @@ pub live entry = @saved.value.entry(@tin)
 pub live attempt = @entry.attempt
 pub live stock = @tin.stock()
 pub live drawing = @attempt.drawing
+pub live measurements = @attempt.measurements()
+
+pub live circuits = @stock.circuits()
+pub live deduced = deduce(@circuits, @measurements)
+pub live knows_enough = is_settled(@deduced.suspects)
 
 pub var hooked = first_hookup
 pub live meter = @attempt.meter(@hooked)
@@ -37,6 +43,13 @@ pub fn toggle_lead(span: Span) {
 pub fn measure() {
   (chosen, hookup) = (@tin, @hooked)
   @saved.change(it => it.work_on(chosen, work => work.measure(hookup)))
+}
+
+// Sets up the most telling hookup, and leaves the student to read it.
+pub fn take_hint() {
+  @hooked = most_telling(@deduced.suspects) else return
+  chosen = @tin
+  @saved.change(it => it.work_on(chosen, work => work.take_hint()))
 }
 
 pub fn choose_tool(chosen: Tool) { @tool = chosen }

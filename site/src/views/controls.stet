@@ -18,6 +18,9 @@ pub view Controls() {
     <button class="primary" aria-disabled={session.meter is not none} on.click={session.measure()}>
       <Icon name={icons.gauge}/>"Take a reading"
     </button>
+    <button data-tip="Sets up a telling hookup, but costs a star" disabled={session.knows_enough} on.click={session.take_hint()}>
+      <Icon name={icons.lightbulb}/>"Hint"
+    </button>
   </div>
   <p class="caption" role="status">{caption(session.meter, session.hooked.is_short())}</p>
 }

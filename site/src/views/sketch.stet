@@ -64,7 +64,7 @@ view Sheet() {
     <svg viewBox="0 0 {plan_width} {plan_height}" aria-hidden="true">
       <text class="note" x="280" y="20">{instruction()}</text>
       for place in places(has_tag) {
-        <path class="reach" d={route(place, has_tag).path()} on.click={session.use_tool(place)}/>
+        <path class="reach" role="presentation" d={route(place, has_tag).path()} on.click={session.use_tool(place)}/>
         if session.drawing.at(place) is none { <Vacancy route={route(place, has_tag)}/> }
       }
       for branch in session.drawing.branches {

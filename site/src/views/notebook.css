@@ -1,0 +1,24 @@
+.tally { color: var(--ink) }
+.tally.over { color: #a82a1c }
+.blank { padding: 2rem 1rem; font: italic 1rem/1.5 var(--font-heading); text-align: center; color: #6b6250 }
+
+.suspects { display: grid; gap: 0.35rem; font-size: 0.9rem }
+.suspects strong { font: bold 1.7rem var(--font-heading); color: var(--ink) }
+.bar { height: 0.5rem; overflow: hidden; border-radius: 1rem; background: #22335c1f }
+.bar div { height: 100%; background: var(--ink); transition: width 0.6s }
+.settled .bar { background: #2d8a58 }
+.enough { font-weight: 600; color: #1b6a40 }
+
+.readings { --background: var(--paper); --card: var(--paper); border: none; background: none }
+.readings :global(:is(th, td)) { padding: 0.35rem 0.4rem; white-space: nowrap }
+.readings :global(tr:has([aria-current="true"])) { --row-background: #f0e2b8 }
+.likeness { display: block; color: #6b6250 }
+.drawn { color: #a82a1c }
+.drawn.agrees { color: #1b6a40 }
+
+.recall { display: grid; grid-template-columns: 2.2rem 2.2rem; gap: 2px; width: auto; padding: 0 }
+.recall span { border-radius: 4px; font-size: 0.78rem; font-weight: bold; line-height: 1.55; text-align: center }
+.red { background: #c93a2b; color: white }
+.black { background: var(--black); color: white }
+.yellow { background: var(--yellow) }
+.green { background: var(--green) }

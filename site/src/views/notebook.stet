@@ -1,0 +1,108 @@
+// The readings so far, how the drawing measures up to them, and how much they leave open.
+import fields
+import extra/data_table { column }
+import ../rules/deduction { Measurement, explains }
+import ../rules/hookup { Hookup, span_label }
+import ../rules/solver { apparent_kilohms, reading }
+import ../session
+
+data Line { number: Int, meter: Text, likeness: Text, drawn: Text, agrees: Bool, left: Int }
+pub Line is fields.Fields
+
+fn line_for(index: Int, measurement: Measurement) -> Line {
+  Line {
+    number: index + 1,
+    meter: "{measurement.milliamps.text()} mA",
+    likeness: match apparent_kilohms(measurement.milliamps) {
+      none => "no path"
+      some(kilohms) if kilohms.top == 0 => "like a wire"
+      some(kilohms) => "like {kilohms.text()} kΩ"
+    },
+    drawn: "{reading(session.drawing, measurement.hookup).text()} mA",
+    agrees: explains(session.drawing, measurement),
+    left: session.deduced.counts[index],
+  }
+}
+
+pub view Notebook() {
+  (count, par) = (session.measurements.size, session.tin.par())
+
+  <section class="paper light" aria-label="Notebook">
+    <header>
+      <h2>"Notebook"</h2>
+      <strong class="tally" class.over={count > par}>
+        "{count.with_noun("reading", "readings")} · par {par}"
+      </strong>
+    </header>
+    <Suspects/>
+    if count == 0 {
+      <p class="blank">"Each reading is noted here, beside what your drawing would have read."</p>
+    } else {
+      <Readings/>
+    }
+  </section>
+}
+
+view Suspects() {
+  (left, total) = (session.deduced.suspects.size, session.circuits.size)
+
+  // The bar is logarithmic, so that each halving takes the same bite out of it.
+  doubt = if session.knows_enough { 0.0 } else { F64(left).ln() / F64(total).ln() }
+
+  <div class="suspects" class.settled={session.knows_enough}>
+    <p>
+      <strong>{left.with_commas()}</strong>
+      " of {total.with_commas()} ways to wire the list still {if left == 1 { "fits" } else { "fit" }}."
+    </p>
+    <div class="bar"><div style.width="{(doubt * 100.0).round()}%"></div></div>
+    if session.knows_enough {
+      <p class="enough" role="status">
+        if left > 1 { "They all behave alike. " }
+        "You have all the readings that you need."
+      </p>
+    }
+  </div>
+}
+
+view Readings() {
+  live lines = List.filled_by(session.measurements.size, i => line_for(i, session.measurements[i]))
+  live columns = [
+    column("number", "Hookup", sortable: false),
+    column("meter", "Meter", sortable: false),
+    column("drawn", "Drawing", sortable: false),
+    column("left", "Fit", sortable: false, numeric: true),
+  ]
+  live table = data_table.table(@lines, line => "{line.number}", @columns)
+
+  <data_table.Table table={@table} label="Readings" cards={false} class="readings">
+    view cell(line, field) {
+      match field {
+        "number" => if session.measurements.get(line.number - 1) is some(taken) {
+          <Recall hookup={taken.hookup}/>
+        }
+        "meter" => {
+          <strong class="meter">{line.meter}</strong><small class="likeness">{line.likeness}</small>
+        }
+        "drawn" => <span class="drawn" class.agrees={line.agrees}>
+          "{if line.agrees { "✓" } else { "✗" }} {line.drawn}"
+        </span>
+        else => <span class="left">{line.left.with_commas()}</span>
+      }
+    }
+  </data_table.Table>
+  if @table.page_count > 1 { <data_table.Footer table={@table}/> }
+}
+
+view Recall(hookup: Hookup) {
+  <button
+    class="plain recall"
+    aria-label="Hook up {hookup.label()} again"
+    aria-current={hookup.is_like(session.hooked)}
+    on.click={session.hook_up(hookup)}
+  >
+    <span class="red">"+{hookup.red.label}"</span>
+    <span class="black">"−{hookup.black.label}"</span>
+    if hookup.yellow is some(span) { <span class="yellow">{span_label(span)}</span> }
+    if hookup.green is some(span) { <span class="green">{span_label(span)}</span> }
+  </button>
+}
