@@ -7,6 +7,7 @@ import ./rules/deduction { deduce, is_settled, most_telling }
 import ./rules/hookup { Clip, Hookup, Span, Terminal }
 import ./rules/pencil { Tool }
 import ./rules/progress { Progress }
+import ./rules/shelf { Tin }
 
 const first_hookup = Hookup { red: :a, black: :b }
 
@@ -18,6 +19,7 @@ pub live attempt = @entry.attempt
 pub live stock = @tin.stock()
 pub live drawing = @attempt.drawing
 pub live measurements = @attempt.measurements()
+pub live opened = @attempt.opened()
 
 pub live circuits = @stock.circuits()
 pub live deduced = deduce(@circuits, @measurements)
@@ -58,7 +60,7 @@ pub fn use_tool(place: Place) { redraw(@tool.apply(@drawing, place)) }
 pub fn clear_drawing() { redraw(Circuit()) }
 
 fn redraw(next: Circuit) {
-  if next == @drawing { return }
+  if @attempt.is_open or next == @drawing { return }
   @history.record(@drawing)
   save_drawing(next)
 }
@@ -76,4 +78,24 @@ pub fn redo_drawing() {
 fn save_drawing(circuit: Circuit) {
   chosen = @tin
   @saved.change(it => it.work_on(chosen, work => work.draw(circuit)))
+}
+
+pub fn pry() {
+  chosen = @tin
+  @saved.change(it => it.work_on(chosen, work => work.pry()))
+  @history.clear()
+  if @opened?.verdict is some(:exposed(hookup)) { @hooked = hookup }
+}
+
+pub fn take_fresh_tin() {
+  chosen = @tin
+  @saved.change(it => it.replace(chosen))
+  @hooked = first_hookup
+}
+
+pub fn choose_tin(chosen: Tin) {
+  if chosen == @tin { return }
+  @saved.change(it => it.tin = chosen)
+  @history.clear()
+  @hooked = first_hookup
 }

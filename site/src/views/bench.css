@@ -18,3 +18,6 @@ svg { display: block; width: 100%; overflow: visible; pointer-events: none }
 }
 
 .handle.target, .handle[aria-pressed="true"] { box-shadow: 0 0 0 3px white, 0 0 18px 6px #ffe9a8 }
+
+/* Cables mustn't hide what's in an open tin. */
+.open :global(.cable) { opacity: 0.55 }

@@ -4,7 +4,7 @@ import ../session
 import ./instruments { Battery, Meter }
 import ./layout { Point, bench_height, on_bench, plan_top, plan_width, point }
 import ./leads { ClipLead, LooseLead, SpareLead, clip_grip }
-import ./tin { Lid, Posts, Tray }
+import ./tin { Insides, Lid, Posts, Tray }
 
 // What a hand can hold: a clip, or the free end of a spare lead that's on a terminal.
 type Grip = clip(Clip) | lead(Terminal)
@@ -53,7 +53,9 @@ pub view Bench() {
   }
 
   <div
+    id="bench"
     class="bench"
+    class.open={session.attempt.is_open}
     on.pointermove={follow(event)}
     on.pointerup={let_go(event)}
     on.pointercancel={@press = none}
@@ -88,7 +90,10 @@ view Scene(press: Press?) {
     <Meter shown={session.meter}/>
     <g transform="translate(0 {plan_top})">
       <Tray/>
-      <Lid tin={session.tin} batch={session.entry.batch}/>
+      if session.opened is some(opened) {
+        <Insides contents={opened.contents} has_tag={session.stock.has_tag}/>
+      }
+      <Lid key={session.tin} tin={session.tin} batch={session.entry.batch} is_off={session.attempt.is_open}/>
     </g>
     if hooked.yellow is some(span) { <SpareLead color="yellow" span={span}/> }
     if hooked.green is some(span) { <SpareLead color="green" span={span}/> }

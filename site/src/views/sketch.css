@@ -51,3 +51,5 @@ text { fill: currentColor; font-size: 17px; font-weight: bold }
 @media (hover: hover) {
   .seat:enabled:hover { background: #e0b04c38 }
 }
+
+.final :is(.vacancy, .reach, svg > .note) { display: none }

@@ -6,12 +6,16 @@ import ../rules/pencil { tools }
 import ../session
 import ./layout { Route, plan_height, plan_width, position, route }
 import ./parts { Symbol, part_length }
+import ./pry_bar { PryBar }
 
 pub view Sketch() {
+  is_sealed = not session.attempt.is_open
+
   <section class="paper light" aria-label="Your drawing">
-    <header><h2>"Your drawing"</h2><HistoryButtons/></header>
-    <Tools/>
+    <header><h2>"Your drawing"</h2> if is_sealed { <HistoryButtons/> }</header>
+    if is_sealed { <Tools/> }
     <Sheet/>
+    if is_sealed { <PryBar/> }
   </section>
 }
 
@@ -60,7 +64,7 @@ view Tools() {
 view Sheet() {
   has_tag = session.stock.has_tag
 
-  <div class="graph-paper">
+  <div class="graph-paper" class.final={session.attempt.is_open}>
     <svg viewBox="0 0 {plan_width} {plan_height}" aria-hidden="true">
       <text class="note" x="280" y="20">{instruction()}</text>
       for place in places(has_tag) {
@@ -81,6 +85,7 @@ view Sheet() {
       seat = route(place, has_tag).seat
       <button
         class="plain seat"
+        disabled={session.attempt.is_open}
         aria-label={seat_label(place)}
         style.left="{seat.x * 100.0 / plan_width}%"
         style.top="{seat.y * 100.0 / plan_height}%"

@@ -12,3 +12,15 @@ text { font-family: var(--font-heading) }
 
 .post { stroke: #74500f }
 .post text { fill: #402a04; stroke: none; font-size: 23px; font-weight: bold }
+
+.sleeving { fill: none; stroke: #5e3416; stroke-width: 7; stroke-linejoin: round }
+.copper { fill: none; stroke: #cd8248; stroke-width: 4; stroke-linejoin: round }
+.insides text { fill: #20282b; font: bold 17px var(--font-sans) }
+
+.lid { transform-origin: 13px 0 }
+.lid.off { opacity: 0; rotate: -24deg; translate: -60px -260px; scale: 1.12 }
+
+/* The curve starts slowly, as if the lid were stuck. */
+@media (prefers-reduced-motion: no-preference) {
+  .lid.off { transition: all 0.9s cubic-bezier(0.8, -0.12, 0.6, 1), opacity 0.3s 0.6s }
+}

@@ -1,8 +1,10 @@
-// The tin itself: its tray, its lid and its brass terminals.
+// The tin itself: its tray, what's in it, its lid and its brass terminals.
+import ../rules/circuit { Circuit }
 import ../rules/hookup { terminals }
 import ../rules/shelf { Tin }
 import ./labels { enamel, slogan }
-import ./layout { position }
+import ./layout { position, route }
+import ./parts { Component }
 
 pub view Tray() {
   <defs>
@@ -28,8 +30,25 @@ pub view Tray() {
   <rect class="floor" x="19" y="6" width="522" height="348" rx="36" fill="url(#steel)"/>
 }
 
-pub view Lid(tin: Tin, batch: Int) {
-  <g class="lid" style.color={enamel(tin)}>
+pub view Insides(contents: Circuit, has_tag: Bool) {
+  <g class="insides">
+    for branch in contents.branches {
+      <path class="sleeving" d={route(branch.place, has_tag).path()}/>
+      <path class="copper" d={route(branch.place, has_tag).path()}/>
+    }
+    for branch in contents.branches {
+      way = route(branch.place, has_tag)
+      <g class="part" transform={way.placing(branch)}><Component part={branch.part}/></g>
+      <text x={way.label.x} y={way.label.y}>{branch.part.label()}</text>
+    }
+    if has_tag {
+      <circle class="rim" cx={position(:tag).x} cy={position(:tag).y} r="14" fill="url(#steel)"/>
+    }
+  </g>
+}
+
+pub view Lid(tin: Tin, batch: Int, is_off: Bool) {
+  <g class="lid" class.off={is_off} style.color={enamel(tin)}>
     <rect x="13" y="0" width="534" height="360" rx="41" fill="currentColor"/>
     <rect class="gilt" x="29" y="16" width="502" height="328" rx="28" stroke-width="3"/>
     <rect class="gilt beads" x="39" y="26" width="482" height="308" rx="20"/>

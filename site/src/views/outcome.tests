@@ -1,0 +1,61 @@
+import test_tabs { BrowserTab, css, open_tab }
+
+with test_tabs
+
+fn click_each(tab: BrowserTab, targets: [Str]) {
+  for target in targets { tab.click(target) }
+}
+
+fn solve_first_tin(tab: BrowserTab) {
+  click_each(tab, ["Put the black clip on D", "Take a reading", "2 kΩ", "Draw between A and D"])
+  expect tab.texts(css("li.done")).size == 2
+  tab.click("Pry off the lid")
+}
+
+test "a right drawing earns its stars, and the tin shows what was inside" {
+  tab = open_tab("/")
+  expect tab.count(css(".insides")) == 0
+  solve_first_tin(tab)
+  expect tab.is_visible("That's it, part for part!")
+  expect tab.texts(css(".earned")) == ["Solved", "Within par", "No hints"]
+  expect tab.texts(css(".insides text")) == ["2 kΩ"]
+  expect tab.attribute(css(".insides .copper"), "d") == "M145 80L145 280"
+  tab.click("Next: Fish Hooks")
+  expect tab.texts(css(".lid .title")) == ["Fish Hooks"] and tab.count(css(".inked, .insides")) == 0
+  expect tab.is_disabled("Undo")
+}
+
+test "a wrong drawing is shown a hookup that exposes it, and can't be mended" {
+  tab = open_tab("/")
+  click_each(tab, ["6 kΩ", "Draw between A and D", "Pry off the lid", "Pry it off"])
+  expect tab.is_visible("Hook up +A −D")
+  expect tab.texts(css(".outcome dd")) == ["4 mA", "12/7 mA"]
+  expect tab.texts(css(".readout")) == ["4 mA"]
+  tab.reload()
+  expect tab.is_disabled("6 kΩ between A and D")
+  tab.click("Another of these")
+  expect tab.has_text(css(".lid"), "BATCH 2") and tab.texts(css(".readout")) == ["not read yet"]
+}
+
+test "the lid stays on for someone who thinks better of it" {
+  tab = open_tab("/")
+  click_each(tab, ["Take a reading", "Draw between A and B"])
+  expect tab.is_visible("Explains 0 of 1 reading")
+  tab.click("Pry off the lid")
+  expect tab.has_text(css("dialog"), "Your drawing disagrees with 1 reading.")
+  tab.click("Keep working")
+  expect tab.count(css(".insides")) == 0
+}
+
+test "a hint and too many readings each cost a star" {
+  tab = open_tab("/")
+  tab.click("Hint")
+  tab.reload()
+  for span in ["A–B", "A–C", "B–C", "B–D", "C–D"] {
+    click_each(tab, ["Bridge {span}", "Take a reading", "Bridge {span}"])
+  }
+
+  solve_first_tin(tab)
+  expect tab.texts(css(".stars li")) == ["Solved", "Over par", "Took a hint"]
+  expect tab.texts(css(".earned")) == ["Solved"]
+}

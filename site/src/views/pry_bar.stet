@@ -1,0 +1,42 @@
+// The button that opens the tin, and what can be said of the drawing before that.
+import widgets/dialog
+import ../rules/deduction { explains }
+import ../session
+
+live unexplained = session.measurements.count(taken => not explains(session.drawing, taken))
+
+pub view PryBar() {
+  count = session.measurements.size
+  is_listed = session.stock.allows(session.drawing)
+
+  <footer>
+    <ul>
+      <li class.done={count > 0 and @unexplained == 0}>
+        if count == 0 { "No readings to explain yet" } else {
+          "Explains {count - @unexplained} of {count.with_noun("reading", "readings")}"
+        }
+      </li>
+      <li class.done={is_listed}>if is_listed { "Matches the list of parts" } else { "Doesn't match the list of parts" }</li>
+    </ul>
+    <button on.click={await pry()}>"Pry off the lid"</button>
+  </footer>
+}
+
+// Prying can't be undone, so this asks first if the drawing is bound to be wrong, or is a guess.
+fn pry() {
+  if doubt() is some(detail) {
+    is_sure = await dialog.confirm("Pry it off anyway?", detail: "{detail} The lid won't go back on.", accept: "Pry it off", decline: "Keep working")
+    if not is_sure { return }
+  }
+
+  session.pry()
+}
+
+fn doubt() -> Text? {
+  if session.drawing.branches.is_empty() { return "You haven't drawn anything." }
+  if @unexplained > 0 {
+    return "Your drawing disagrees with {@unexplained.with_noun("reading", "readings")}."
+  }
+  if not session.knows_enough { return "Circuits that behave differently still fit your readings." }
+  none
+}
