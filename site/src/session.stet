@@ -1,6 +1,6 @@
 // The page's state, and the only functions that change it.
-import extra/undo
 import storage
+import extra/undo
 import widgets/toasts
 import ./rules/circuit { Circuit, Place }
 import ./rules/deduction { deduce, is_settled, most_telling }

@@ -29,7 +29,13 @@ fn complete(begun: Circuit, missing: Int, parts: [Part], free: [Place], edit fou
     other_parts = parts[..index] + parts[index + 1..]
     for position, place in free {
       for branch in ways_to_fit(part, place) {
-        complete((copy begun).adding(branch), missing - 1, other_parts, free[position + 1..], edit found)
+        complete(
+          (copy begun).adding(branch),
+          missing - 1,
+          other_parts,
+          free[position + 1..],
+          edit found,
+        )
       }
     }
   }

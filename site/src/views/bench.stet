@@ -1,6 +1,7 @@
 // The picture of the workbench, on which clips and spare leads can be dragged or tapped into place.
 import ../rules/hookup { Clip, Terminal, spans, terminals }
 import ../session
+import ./current { Current }
 import ./instruments { Battery, Meter }
 import ./layout { Point, bench_height, on_bench, plan_top, plan_width, point }
 import ./leads { ClipLead, LooseLead, SpareLead, clip_grip }
@@ -92,8 +93,14 @@ view Scene(press: Press?) {
       <Tray/>
       if session.opened is some(opened) {
         <Insides contents={opened.contents} has_tag={session.stock.has_tag}/>
+        <Current circuit={opened.contents} hookup={hooked} has_tag={session.stock.has_tag}/>
       }
-      <Lid key={session.tin} tin={session.tin} batch={session.entry.batch} is_off={session.attempt.is_open}/>
+      <Lid
+        key={session.tin}
+        tin={session.tin}
+        batch={session.entry.batch}
+        is_off={session.attempt.is_open}
+      />
     </g>
     if hooked.yellow is some(span) { <SpareLead color="yellow" span={span}/> }
     if hooked.green is some(span) { <SpareLead color="green" span={span}/> }

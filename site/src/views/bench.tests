@@ -13,7 +13,7 @@ test "clips and spare leads are dragged to their terminals, and drawn there" {
   expect hookup_shown(tab) == "+C −B, bridging A–D"
   expect tab.attribute(css(".red .clip"), "transform") == "translate(415 495) rotate(-28)"
   expect tab.attribute(css(".black .clip"), "transform") == "translate(415 295) rotate(-50)"
-  expect tab.attribute(css(".yellow .sleeve"), "d") == "M145 295Q215 395 145 495"
+  expect tab.attribute(css(".yellow .sleeve"), "d") == "M145 80Q215 180 145 280"
   tab.drag("Terminal A", "Terminal D")
   expect hookup_shown(tab) == "+C −B"
 }

@@ -8,7 +8,11 @@ import ../session
 pub view Controls() {
   <div class="clips">
     <ClipButtons clip={:red} title="Red +"/>
-    <button class="icon ghost" aria-label="Swap the clips" on.click={session.hook_up(session.hooked.reversed())}>
+    <button
+      class="icon ghost"
+      aria-label="Swap the clips"
+      on.click={session.hook_up(session.hooked.reversed())}
+    >
       <Icon name={icons.arrow_left_right}/>
     </button>
     <ClipButtons clip={:black} title="Black −"/>
@@ -18,7 +22,11 @@ pub view Controls() {
     <button class="primary" aria-disabled={session.meter is not none} on.click={session.measure()}>
       <Icon name={icons.gauge}/>"Take a reading"
     </button>
-    <button data-tip="Sets up a telling hookup, but costs a star" disabled={session.knows_enough} on.click={session.take_hint()}>
+    <button
+      data-tip="Sets up a telling hookup, but costs a star"
+      disabled={session.knows_enough}
+      on.click={session.take_hint()}
+    >
       <Icon name={icons.lightbulb}/>"Hint"
     </button>
   </div>
@@ -58,7 +66,10 @@ view LeadButtons() {
 }
 
 fn caption(meter: Fraction?, is_short: Bool) -> Text {
-  if is_short { return "The spare leads short the battery. That's harmless, but tells you nothing." }
+  if is_short {
+    return "The spare leads short the battery. That's harmless, but tells you nothing."
+  }
+
   milliamps = meter else return "Choose where the clips go, and take a reading."
   kilohms = apparent_kilohms(milliamps) else return "0 mA: there's no way from red to black."
   likeness = if kilohms.top == 0 { "a plain wire" } else { "{kilohms.text()} kΩ" }

@@ -23,10 +23,10 @@ pub const plan_width = 560.0
 pub const plan_height = 360.0
 
 pub table position(node: Node) -> Point {
-  :a => point(145.0, 80.0)
-  :b => point(415.0, 80.0)
-  :c => point(415.0, 280.0)
-  :d => point(145.0, 280.0)
+  :a   => point(145.0, 80.0)
+  :b   => point(415.0, 80.0)
+  :c   => point(415.0, 280.0)
+  :d   => point(145.0, 280.0)
   :tag => point(280.0, 180.0)
 }
 
@@ -59,14 +59,14 @@ fn line_through(points: [Point]) -> Text { "M" + points.map(it => it.text()).joi
 
 // The diagonals go round the outside when there's a tag in their way.
 pub table route(place: Place, has_tag: Bool) -> Route {
-  :ac | true => detour(place, 80.0, 338.0)
-  :bd | true => detour(place, 480.0, 321.0)
-  :ac | false => straight(place, 0.28, 90.0)
-  :bd | false => straight(place, 0.28, -90.0)
-  :ad | _ => straight(place, 0.5, 90.0)
-  :a_tag or :c_tag | _ => straight(place, 0.55, 90.0)
-  :b_tag or :d_tag | _ => straight(place, 0.55, -90.0)
-  _ | _ => straight(place, 0.5, -90.0)
+  :ac              | true  => detour(place, 80.0, 338.0)
+  :bd              | true  => detour(place, 480.0, 321.0)
+  :ac              | false => straight(place, 0.28, 90.0)
+  :bd              | false => straight(place, 0.28, -90.0)
+  :ad              | _     => straight(place, 0.5, 90.0)
+  :a_tag or :c_tag | _     => straight(place, 0.55, 90.0)
+  :b_tag or :d_tag | _     => straight(place, 0.55, -90.0)
+  _                | _     => straight(place, 0.5, -90.0)
 }
 
 // The part sits `along` of the way, and `side` is the turn from there towards its label.
@@ -87,4 +87,20 @@ fn detour(place: Place, x: F64, y: F64) -> Route {
     after: [point(x, y), point(end.x, y), end],
     label: point(if x < middle.x { x - 35.0 } else { x + 35.0 }, middle.y),
   }
+}
+
+// Each spare lead bows to one side, clear of the parts below it.
+table bow(span: Place) -> Point {
+  :ab  => point(0.0, -125.0)
+  :cd  => point(0.0, 135.0)
+  :ad  => point(70.0, 0.0)
+  :bc  => point(-70.0, 0.0)
+  :ac  => point(60.0, -105.0)
+  else => point(60.0, 105.0)
+}
+
+pub fn lead_path(span: Place) -> Text {
+  (start, end) = (position(span.start), position(span.end))
+  bend = point((start.x + end.x) / 2.0 + bow(span).x, (start.y + end.y) / 2.0 + bow(span).y)
+  "M{start.text()}Q{bend.text()} {end.text()}"
 }

@@ -1,23 +1,25 @@
 // The crocodile clips and the spare leads.
-import ../rules/circuit { Node, Place }
+import ../rules/circuit { Node }
 import ../rules/hookup { Clip, Span, Terminal }
-import ./layout { Point, on_bench, point }
+import ./layout { Point, lead_path, on_bench, plan_top, point }
 
 const clip_length = 76.0
 
 // A clip points away from the middle of the tin, so that it hides nothing.
 table clip_degrees(terminal: Node) -> F64 {
-  :a => -130.0
-  :b => -50.0
-  :c => -28.0
+  :a   => -130.0
+  :b   => -50.0
+  :c   => -28.0
   else => -152.0
 }
 
 // The middle of a clip's handle.
-pub fn clip_grip(terminal: Terminal) -> Point { on_bench(terminal).moved(clip_degrees(terminal), 56.0) }
+pub fn clip_grip(terminal: Terminal) -> Point {
+  on_bench(terminal).moved(clip_degrees(terminal), 56.0)
+}
 
 table socket(clip: Clip) -> Point {
-  :red => point(38.0, 92.0)
+  :red   => point(38.0, 92.0)
   :black => point(524.0, 144.0)
 }
 
@@ -34,26 +36,15 @@ pub view ClipLead(clip: Clip, terminal: Terminal, held_at: Point?) {
       <path class="jaws" d="M12-4 40-9V9L12 4Z"/>
       <path class="teeth" d="M13 0l3-2 4 4 4-4 4 4 4-4 4 2"/>
       <path class="boot" d="M35-10Q54-16 78-5V5Q54 16 35 10Z"/>
-      <text transform="translate(52 0) rotate({-degrees})">if clip == :red { "+" } else { "−" }</text>
+      <text transform="translate(52 0) rotate({-degrees})">
+        if clip == :red { "+" } else { "−" }
+      </text>
     </g>
   </g>
 }
 
-// Each spare lead bows to one side, clear of the parts below it.
-table bow(span: Place) -> Point {
-  :ab => point(0.0, -125.0)
-  :cd => point(0.0, 135.0)
-  :ad => point(70.0, 0.0)
-  :bc => point(-70.0, 0.0)
-  :ac => point(60.0, -105.0)
-  else => point(60.0, 105.0)
-}
-
 pub view SpareLead(color: Literal, span: Span) {
-  (start, end) = (on_bench(span.start), on_bench(span.end))
-  bend = point((start.x + end.x) / 2.0 + bow(span).x, (start.y + end.y) / 2.0 + bow(span).y)
-
-  <g class="lead {color}"><Cable path="M{start.text()}Q{bend.text()} {end.text()}"/></g>
+  <g class="lead {color}" transform="translate(0 {plan_top})"><Cable path={lead_path(span)}/></g>
 }
 
 // A spare lead that's on one terminal, and is being pulled towards another.

@@ -31,6 +31,7 @@ test "a wrong drawing is shown a hookup that exposes it, and can't be mended" {
   expect tab.is_visible("Hook up +A −D")
   expect tab.texts(css(".outcome dd")) == ["4 mA", "12/7 mA"]
   expect tab.texts(css(".readout")) == ["4 mA"]
+  expect tab.count(css(".bench .current")) == 1
   tab.reload()
   expect tab.is_disabled("6 kΩ between A and D")
   tab.click("Another of these")

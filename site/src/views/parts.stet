@@ -16,9 +16,9 @@ pub view Symbol(part: Part) {
 
 // The first band of the resistor color code. Black and red follow it, for thousands.
 table digit_color(digit: Int) -> Literal {
-  1 => "#6e3f1c"
-  2 => "#d12b1f"
-  3 => "#f27c0d"
+  1    => "#6e3f1c"
+  2    => "#d12b1f"
+  3    => "#f27c0d"
   else => "#2459c9"
 }
 
@@ -26,7 +26,11 @@ pub view Component(part: Part) {
   match part {
     :wire => <rect class="body" x="-30" y="-5" width="60" height="10" rx="3" fill="#2f7fc1"/>
     :resistor(kilohms) => {
-      <path class="body" fill="#e6cb9a" d="M-20-12q5 0 8 2h24q3-2 8-2 9 0 9 12t-9 12q-5 0-8-2h-24q-3 2-8 2-9 0-9-12t9-12Z"/>
+      <path
+        class="body"
+        fill="#e6cb9a"
+        d="M-20-12q5 0 8 2h24q3-2 8-2 9 0 9 12t-9 12q-5 0-8-2h-24q-3 2-8 2-9 0-9-12t9-12Z"
+      />
       <rect x="-22" y="-12" width="7" height="24" fill={digit_color(kilohms)}/>
       <rect x="-9" y="-10" width="5" height="20" fill="#1b1b1b"/>
       <rect x="2" y="-10" width="5" height="20" fill="#d12b1f"/>

@@ -10,7 +10,9 @@ pub view PartsList() {
     <ul>
       for index, part in session.stock.parts key index {
         <li>
-          <svg viewBox="-40 -14 80 28" aria-hidden="true"><path d="M-40 0H40"/><Component part={part}/></svg>
+          <svg viewBox="-40 -14 80 28" aria-hidden="true">
+            <path d="M-40 0H40"/><Component part={part}/>
+          </svg>
           {part.label()}
         </li>
       }

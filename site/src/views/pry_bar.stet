@@ -12,11 +12,15 @@ pub view PryBar() {
   <footer>
     <ul>
       <li class.done={count > 0 and @unexplained == 0}>
-        if count == 0 { "No readings to explain yet" } else {
+        if count == 0 {
+          "No readings to explain yet"
+        } else {
           "Explains {count - @unexplained} of {count.with_noun("reading", "readings")}"
         }
       </li>
-      <li class.done={is_listed}>if is_listed { "Matches the list of parts" } else { "Doesn't match the list of parts" }</li>
+      <li class.done={is_listed}>
+        if is_listed { "Matches the list of parts" } else { "Doesn't match the list of parts" }
+      </li>
     </ul>
     <button on.click={await pry()}>"Pry off the lid"</button>
   </footer>
@@ -25,7 +29,12 @@ pub view PryBar() {
 // Prying can't be undone, so this asks first if the drawing is bound to be wrong, or is a guess.
 fn pry() {
   if doubt() is some(detail) {
-    is_sure = await dialog.confirm("Pry it off anyway?", detail: "{detail} The lid won't go back on.", accept: "Pry it off", decline: "Keep working")
+    is_sure = await dialog.confirm(
+      "Pry it off anyway?",
+      detail: "{detail} The lid won't go back on.",
+      accept: "Pry it off",
+      decline: "Keep working",
+    )
     if not is_sure { return }
   }
 
@@ -37,6 +46,10 @@ fn doubt() -> Text? {
   if @unexplained > 0 {
     return "Your drawing disagrees with {@unexplained.with_noun("reading", "readings")}."
   }
-  if not session.knows_enough { return "Circuits that behave differently still fit your readings." }
+
+  if not session.knows_enough {
+    return "Circuits that behave differently still fit your readings."
+  }
+
   none
 }

@@ -14,6 +14,7 @@
 .tools button[aria-pressed="true"] { background: var(--ink); color: white }
 
 .graph-paper {
+  --current-color: #f08a12;
   position: relative;
   border-radius: 4px;
   outline: 1px solid #22335c26;
@@ -36,6 +37,15 @@ text { fill: currentColor; font-size: 17px; font-weight: bold }
 
 .ring circle { fill: #fffdf6; stroke: currentColor; stroke-width: 3 }
 .ring text { font: bold 21px var(--font-heading) }
+
+.ring.red circle { fill: #c93a2b }
+.ring.black circle { fill: var(--black) }
+.ring:is(.red, .black) text { fill: white }
+
+.spare { fill: none; stroke-width: 7; opacity: 0.55 }
+.spare.yellow { stroke: var(--yellow) }
+.spare.green { stroke: var(--green) }
+.prediction { font-size: 0.85rem; text-align: center }
 
 .seat {
   position: absolute;

@@ -3,8 +3,10 @@ import icons { Icon }
 import ../rules/circuit { Branch, Place, places }
 import ../rules/hookup { Terminal, terminals }
 import ../rules/pencil { tools }
+import ../rules/solver { reading }
 import ../session
-import ./layout { Route, plan_height, plan_width, position, route }
+import ./current { Current }
+import ./layout { Route, lead_path, plan_height, plan_width, position, route }
 import ./parts { Symbol, part_length }
 import ./pry_bar { PryBar }
 
@@ -12,9 +14,15 @@ pub view Sketch() {
   is_sealed = not session.attempt.is_open
 
   <section class="paper light" aria-label="Your drawing">
-    <header><h2>"Your drawing"</h2> if is_sealed { <HistoryButtons/> }</header>
+    <header>
+      <h2>"Your drawing"</h2> if is_sealed { <HistoryButtons/> }
+    </header>
     if is_sealed { <Tools/> }
     <Sheet/>
+    <p class="prediction">
+      "Hooked up like the tin, this would read "
+      <strong>"{reading(session.drawing, session.hooked).text()} mA"</strong>"."
+    </p>
     if is_sealed { <PryBar/> }
   </section>
 }
@@ -68,12 +76,20 @@ view Sheet() {
     <svg viewBox="0 0 {plan_width} {plan_height}" aria-hidden="true">
       <text class="note" x="280" y="20">{instruction()}</text>
       for place in places(has_tag) {
-        <path class="reach" role="presentation" d={route(place, has_tag).path()} on.click={session.use_tool(place)}/>
+        <path
+          class="reach"
+          role="presentation"
+          d={route(place, has_tag).path()}
+          on.click={session.use_tool(place)}
+        />
         if session.drawing.at(place) is none { <Vacancy route={route(place, has_tag)}/> }
       }
+      if session.hooked.yellow is some(span) { <path class="spare yellow" d={lead_path(span)}/> }
+      if session.hooked.green is some(span) { <path class="spare green" d={lead_path(span)}/> }
       for branch in session.drawing.branches {
         <Inked branch={branch} route={route(branch.place, has_tag)}/>
       }
+      <Current circuit={session.drawing} hookup={session.hooked} has_tag={has_tag}/>
       for terminal in terminals { <Ring terminal={terminal}/> }
       if has_tag {
         <g transform="translate({position(:tag).text()})">
@@ -128,7 +144,12 @@ view Inked(branch: Branch, route: Route) {
 }
 
 view Ring(terminal: Terminal) {
-  <g class="ring" transform="translate({position(terminal).text()})">
+  <g
+    class="ring"
+    class.red={session.hooked.red == terminal}
+    class.black={session.hooked.black == terminal}
+    transform="translate({position(terminal).text()})"
+  >
     <circle r="19"/><text>{terminal.label}</text>
   </g>
 }

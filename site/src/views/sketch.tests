@@ -41,3 +41,19 @@ test "the slip lists what might be inside" {
   expect tab.texts(css(".slip li")) == ["1 kΩ", "2 kΩ", "3 kΩ"]
   expect tab.is_visible("Exactly 1 of these")
 }
+
+test "current runs through the drawing from red to black" {
+  tab = open_tab("/")
+  for place in ["A and C", "B and C", "C and D"] { tab.click("Draw between {place}") }
+  expect tab.texts(css(".prediction strong")) == ["4 mA"] and tab.count(css(".current")) == 2
+
+  // The route from B to C is the one that's traveled backward, even as a reversed diode.
+  b_to_c = "M415 80L415 152M415 208L415 280"
+  expect tab.attribute(css(".current.backward"), "d") == b_to_c
+  tab.click("diode")
+  tab.click("1 kΩ between B and C")
+  expect tab.texts(css(".prediction strong")) == ["0 mA"] and tab.count(css(".current")) == 0
+  tab.click("diode from B to C")
+  expect tab.texts(css(".prediction strong")) == ["6 mA"]
+  expect tab.attribute(css(".current.backward"), "d") == b_to_c
+}
