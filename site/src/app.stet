@@ -1,17 +1,27 @@
+import icons { Icon }
 import widgets/dialog
 import widgets/toasts
 import widgets/tooltips
+import ./rules/shelf { Tin }
 import ./session
 import ./views/bench { Bench }
 import ./views/controls { Controls }
 import ./views/notebook { Notebook }
 import ./views/outcome { Outcome }
 import ./views/parts_list { PartsList }
+import ./views/shelf_dialog { ShelfDialog }
 import ./views/sketch { Sketch }
 
 view Page() {
+  var shows_shelf = false
+
   <div class="page dark">
-    <header><h1>"Four Terminals, " <em>"One Sealed Tin"</em></h1></header>
+    <header>
+      <h1>"Four Terminals, " <em>"One Sealed Tin"</em></h1>
+      <button class="to-shelf" on.click={@shows_shelf = true}>
+        <Icon name={icons.layout_grid}/>"Shelf"<span class="total">"★ {session.total_stars} of {Tin.all.size * 3}"</span>
+      </button>
+    </header>
     <main>
       <section class="column" aria-label="The bench"><Bench/><Controls/></section>
       <div class="column">
@@ -20,6 +30,7 @@ view Page() {
       </div>
       <div class="column notes"><Notebook/></div>
     </main>
+    if @shows_shelf { <ShelfDialog on.close={@shows_shelf = false}/> }
     <dialog.ConfirmDialog/>
     <toasts.ToastList/>
     <tooltips.Tooltips/>

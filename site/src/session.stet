@@ -6,7 +6,7 @@ import ./rules/circuit { Circuit, Place }
 import ./rules/deduction { deduce, is_settled, most_telling }
 import ./rules/hookup { Clip, Hookup, Span, Terminal }
 import ./rules/pencil { Tool }
-import ./rules/progress { Progress }
+import ./rules/progress { Progress, Stars }
 import ./rules/shelf { Tin }
 
 const first_hookup = Hookup { red: :a, black: :b }
@@ -20,6 +20,9 @@ pub live stock = @tin.stock()
 pub live drawing = @attempt.drawing
 pub live measurements = @attempt.measurements()
 pub live opened = @attempt.opened()
+
+pub live total_stars = @saved.value.total_stars()
+pub fn best_stars(shelved: Tin) -> Stars { @saved.value.entry(shelved).best }
 
 pub live circuits = @stock.circuits()
 pub live deduced = deduce(@circuits, @measurements)

@@ -1,0 +1,35 @@
+import test_tabs { BrowserTab, css, open_tab }
+
+with test_tabs
+
+fn take_down(tab: BrowserTab, title: Str) {
+  tab.click(css(".to-shelf"))
+  tab.click(css(".tin", text: title))
+}
+
+test "each tin keeps its own work" {
+  tab = open_tab("/")
+  tab.click("Take a reading")
+  take_down(tab, "Fuse Wire")
+  expect tab.texts(css(".slip li")) == ["2 kΩ", "3 kΩ", "6 kΩ", "wire"]
+  expect tab.texts(css(".tally")) == ["0 readings · par 6"]
+
+  // The wire puts 3 kΩ beside 6 kΩ, which makes 2.
+  tab.click("Take a reading")
+  expect tab.texts(css(".meter")) == ["4 mA"]
+  take_down(tab, "Peppermints")
+  expect tab.texts(css(".meter")) == ["0 mA"]
+}
+
+test "a triangle is accepted for a star, and its stars show on the shelf" {
+  tab = open_tab("/")
+  take_down(tab, "Star Anise")
+  tab.click(css(".tools button", text: "6 kΩ"))
+  for place in ["A and C", "A and D", "C and D"] { tab.click("Draw between {place}") }
+  tab.click("Pry off the lid")
+  tab.click("Pry it off")
+  expect tab.is_visible("Different inside, and just as right!")
+  expect tab.texts(css(".total")) == ["★ 3 of 36"]
+  tab.click(css(".to-shelf"))
+  expect tab.texts(css(".best"))[6..9] == ["☆☆☆", "★★★", "☆☆☆"]
+}
