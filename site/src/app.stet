@@ -1,11 +1,14 @@
 import icons { Icon }
 import widgets/dialog
+import widgets/shortcuts
 import widgets/toasts
 import widgets/tooltips
+import ./keys
 import ./rules/shelf { Tin }
 import ./session
 import ./views/bench { Bench }
 import ./views/controls { Controls }
+import ./views/help { HelpDialog }
 import ./views/notebook { Notebook }
 import ./views/outcome { Outcome }
 import ./views/parts_list { PartsList }
@@ -14,12 +17,20 @@ import ./views/sketch { Sketch }
 
 view Page() {
   var shows_shelf = false
+  var shows_help = false
+  var listener = shortcuts.Listener()
 
-  <div class="page dark">
+  <div
+    class="page dark"
+    on.keydown={if @listener.press(event, keys.commands) is some(shortcut) { keys.run(shortcut) }}
+  >
     <header>
       <h1>"Four Terminals, " <em>"One Sealed Tin"</em></h1>
+      <button on.click={@shows_help = true}><Icon name={icons.book_open}/>"How it works"</button>
       <button class="to-shelf" on.click={@shows_shelf = true}>
-        <Icon name={icons.layout_grid}/>"Shelf"<span class="total">"★ {session.total_stars} of {Tin.all.size * 3}"</span>
+        <Icon name={icons.layout_grid}/>
+        "Shelf"
+        <span class="total">"★ {session.total_stars} of {Tin.all.size * 3}"</span>
       </button>
     </header>
     <main>
@@ -31,6 +42,7 @@ view Page() {
       <div class="column notes"><Notebook/></div>
     </main>
     if @shows_shelf { <ShelfDialog on.close={@shows_shelf = false}/> }
+    if @shows_help { <HelpDialog on.close={@shows_help = false}/> }
     <dialog.ConfirmDialog/>
     <toasts.ToastList/>
     <tooltips.Tooltips/>

@@ -23,3 +23,16 @@ test "a short is harmless, and a third spare lead is refused" {
   tab.click("Take a reading")
   expect tab.texts(css(".readout")) == ["12 mA"]
 }
+
+test "the keys do what the help says, but not while it's open" {
+  tab = open_tab("/")
+  tab.click("How it works")
+  expect tab.has_text(css("dialog"), "12 ÷ (1 + R) mA")
+  for key in ["r", "escape", "s", "r", "r"] { tab.press(key) }
+  expect tab.texts(css(".recall span")) == ["+B", "−A"]
+  tab.click("Draw between A and B")
+  tab.press("ctrl+z")
+  expect tab.count(css(".inked")) == 0
+  tab.press("ctrl+shift+z")
+  expect tab.count(css(".inked")) == 1
+}

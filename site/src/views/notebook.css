@@ -1,6 +1,7 @@
 .tally { color: var(--ink) }
 .tally.over { color: #a82a1c }
-.blank { padding: 2rem 1rem; font: italic 1rem/1.5 var(--font-heading); text-align: center; color: #6b6250 }
+.method { margin: 0.5rem 0; padding-left: 1.4rem; font: 1.08rem/1.45 var(--font-heading); color: var(--ink) }
+.method li + li { margin-top: 0.7rem }
 
 .suspects { display: grid; gap: 0.35rem; font-size: 0.9rem }
 .suspects strong { font: bold 1.7rem var(--font-heading); color: var(--ink) }

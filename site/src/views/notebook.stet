@@ -36,11 +36,19 @@ pub view Notebook() {
     </header>
     <Suspects/>
     if count == 0 {
-      <p class="blank">"Each reading is noted here, beside what your drawing would have read."</p>
+      <Method/>
     } else {
       <Readings/>
     }
   </section>
+}
+
+view Method() {
+  <ol class="method">
+    <li><strong>"Measure. "</strong>"Put the clips on two terminals, and take a reading. It's noted here. Try to need only a few."</li>
+    <li><strong>"Draw "</strong>"a circuit that explains every reading."</li>
+    <li><strong>"Pry "</strong>"off the lid, and see whether you were right."</li>
+  </ol>
 }
 
 view Suspects() {
