@@ -24,7 +24,8 @@ body {
     var(--mat);
 }
 
-h2 { font-size: 1.15rem }
+h1, h2, h3 { margin-block: 0; font-family: var(--font-heading); letter-spacing: 0 }
+h2 { font-size: 1.3rem }
 
 svg text {
   text-anchor: middle;

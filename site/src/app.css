@@ -33,5 +33,10 @@ main {
 }
 
 @media (width < 740px) {
-  main { grid-template-columns: minmax(0, 1fr) }
+  main { grid-template-columns: minmax(0, 1fr); gap: 0.8rem }
+  h1 { width: 100% }
+
+  /* The list of parts, or the verdict, goes above the tin. */
+  .papers { display: contents }
+  .papers > :global(:first-child) { order: -1 }
 }

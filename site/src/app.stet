@@ -35,7 +35,7 @@ view Page() {
     </header>
     <main>
       <section class="column" aria-label="The bench"><Bench/><Controls/></section>
-      <div class="column">
+      <div class="column papers">
         if session.opened is some(opened) { <Outcome opened={opened}/> } else { <PartsList/> }
         <Sketch/>
       </div>

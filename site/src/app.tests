@@ -36,3 +36,12 @@ test "the keys do what the help says, but not while it's open" {
   tab.press("ctrl+shift+z")
   expect tab.count(css(".inked")) == 1
 }
+
+test "the page fits a phone, even with long fractions in the notebook" {
+  tab = open_tab("/")
+  tab.resize(360, 740)
+  tab.click(css(".to-shelf"))
+  for target in ["Bridge Mints", "Put the black clip on C", "Take a reading"] { tab.click(target) }
+  expect not tab.overflows_horizontally(css("html"))
+  expect not tab.overflows_horizontally(css(".readings"))
+}

@@ -73,6 +73,6 @@ fn first_batch(tin: Tin) -> List<Branch> {
     :bridge_mints => [
       resistor(:ab, 1), resistor(:ad, 3), resistor(:bc, 2), resistor(:bd, 3), resistor(:cd, 6),
     ]
-    :black_treacle => [resistor(:ac, 3), diode(:a_tag), resistor(:c_tag, 2), reversed_diode(:b_tag)]
+    :black_treacle => [resistor(:ad, 3), diode(:a_tag), resistor(:c_tag, 2), reversed_diode(:b_tag)]
   }
 }

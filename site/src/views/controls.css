@@ -21,5 +21,7 @@
 
 .actions { gap: 0.5rem }
 .actions button { min-height: 2.75rem }
+.actions button:not(.primary) { background: #ffffff1a }
 .actions .primary { flex: 1; font-size: 1.05rem }
 .caption { min-height: 2lh; font-size: 0.9rem; text-align: center; color: #dbe7e1 }
+.free { margin: 0.5rem 0 0; font: italic 1.05rem var(--font-heading); text-align: center; color: var(--brass) }

@@ -18,6 +18,15 @@ pub view Controls() {
     <ClipButtons clip={:black} title="Black −"/>
   </div>
   <LeadButtons/>
+  if session.attempt.is_open {
+    <p class="free">"With the lid off, readings are free. Watch where the current goes."</p>
+  } else {
+    <Actions/>
+  }
+  <p class="caption" role="status">{caption(session.meter, session.hooked.is_short())}</p>
+}
+
+view Actions() {
   <div class="actions">
     <button class="primary" aria-disabled={session.meter is not none} on.click={session.measure()}>
       <Icon name={icons.gauge}/>"Take a reading"
@@ -30,7 +39,6 @@ pub view Controls() {
       <Icon name={icons.lightbulb}/>"Hint"
     </button>
   </div>
-  <p class="caption" role="status">{caption(session.meter, session.hooked.is_short())}</p>
 }
 
 view ClipButtons(clip: Clip, title: Str) {
@@ -70,7 +78,7 @@ fn caption(meter: Fraction?, is_short: Bool) -> Text {
     return "The spare leads short the battery. That's harmless, but tells you nothing."
   }
 
-  milliamps = meter else return "Choose where the clips go, and take a reading."
+  milliamps = meter else return "Drag a clip to move it, or drag between terminals to bridge them."
   kilohms = apparent_kilohms(milliamps) else return "0 mA: there's no way from red to black."
   likeness = if kilohms.top == 0 { "a plain wire" } else { "{kilohms.text()} kΩ" }
   "{milliamps.text()} mA: from red to black, the tin acts like {likeness}."

@@ -64,8 +64,8 @@ pub table route(place: Place, has_tag: Bool) -> Route {
   :ac              | false => straight(place, 0.28, 90.0)
   :bd              | false => straight(place, 0.28, -90.0)
   :ad              | _     => straight(place, 0.5, 90.0)
-  :a_tag or :c_tag | _     => straight(place, 0.55, 90.0)
-  :b_tag or :d_tag | _     => straight(place, 0.55, -90.0)
+  :a_tag or :c_tag | _     => straight(place, 0.52, -90.0)
+  :b_tag or :d_tag | _     => straight(place, 0.52, 90.0)
   _                | _     => straight(place, 0.5, -90.0)
 }
 
@@ -80,16 +80,16 @@ fn straight(place: Place, along: F64, side: F64) -> Route {
 // Goes out to `x`, down to `y`, and along the bottom.
 fn detour(place: Place, x: F64, y: F64) -> Route {
   (start, end) = (position(place.start), position(place.end))
-  middle = position(:tag)
+  seat = point(x, 250.0)
   Route {
     before: [start, point(x, start.y)],
-    seat: point(x, middle.y),
+    seat,
     after: [point(x, y), point(end.x, y), end],
-    label: point(if x < middle.x { x - 35.0 } else { x + 35.0 }, middle.y),
+    label: point(if x < start.x { x - 35.0 } else { x + 35.0 }, seat.y),
   }
 }
 
-// Each spare lead bows to one side, clear of the parts below it.
+// Each spare lead bows to one side, clear of the part that it bridges.
 table bow(span: Place) -> Point {
   :ab  => point(0.0, -125.0)
   :cd  => point(0.0, 135.0)

@@ -10,7 +10,9 @@
 .settled .bar { background: #2d8a58 }
 .enough { font-weight: 600; color: #1b6a40 }
 
-.readings { --background: var(--paper); --card: var(--paper); border: none; background: none }
+.readings { border: none; background: none }
+.readings :global(tr) { --row-background: var(--paper) }
+.readings :global(th) { background: var(--paper) }
 .readings :global(:is(th, td)) { padding: 0.35rem 0.4rem; white-space: nowrap }
 .readings :global(tr:has([aria-current="true"])) { --row-background: #f0e2b8 }
 .likeness { display: block; color: #6b6250 }

@@ -75,17 +75,17 @@ view Suspects() {
 view Readings() {
   live lines = List.filled_by(session.measurements.size, i => line_for(i, session.measurements[i]))
   live columns = [
-    column("number", "Hookup", sortable: false),
+    column("hookup", "Hookup", sortable: false, has_data: false),
     column("meter", "Meter", sortable: false),
     column("drawn", "Drawing", sortable: false),
-    column("left", "Fit", sortable: false, numeric: true),
+    column("left", "Still fit", sortable: false, numeric: true),
   ]
   live table = data_table.table(@lines, line => "{line.number}", @columns)
 
   <data_table.Table table={@table} label="Readings" cards={false} class="readings">
     view cell(line, field) {
       match field {
-        "number" => if session.measurements.get(line.number - 1) is some(taken) {
+        "hookup" => if session.measurements.get(line.number - 1) is some(taken) {
           <Recall hookup={taken.hookup}/>
         }
         "meter" => {

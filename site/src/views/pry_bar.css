@@ -5,5 +5,5 @@ li::before { content: "○"; display: inline-block; width: 1.2em }
 .done { color: #1b6a40 }
 .done::before { content: "✓" }
 
-button { flex: none; min-height: 2.75rem; border: none; background: #a8322a; color: white; font-size: 1.05rem }
-button:hover { background: #8d2720 }
+button { flex: none; min-height: 2.75rem; border: 2px solid #a8322a; background: none; color: #a8322a; font-size: 1.05rem }
+button:hover, button.ready { background: #a8322a; color: white }

@@ -22,7 +22,7 @@ pub view PryBar() {
         if is_listed { "Matches the list of parts" } else { "Doesn't match the list of parts" }
       </li>
     </ul>
-    <button on.click={await pry()}>"Pry off the lid"</button>
+    <button class.ready={doubt() is none} on.click={await pry()}>"Pry off the lid"</button>
   </footer>
 }
 

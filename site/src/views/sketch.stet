@@ -84,12 +84,12 @@ view Sheet() {
         />
         if session.drawing.at(place) is none { <Vacancy route={route(place, has_tag)}/> }
       }
-      if session.hooked.yellow is some(span) { <path class="spare yellow" d={lead_path(span)}/> }
-      if session.hooked.green is some(span) { <path class="spare green" d={lead_path(span)}/> }
       for branch in session.drawing.branches {
         <Inked branch={branch} route={route(branch.place, has_tag)}/>
       }
       <Current circuit={session.drawing} hookup={session.hooked} has_tag={has_tag}/>
+      if session.hooked.yellow is some(span) { <path class="spare yellow" d={lead_path(span)}/> }
+      if session.hooked.green is some(span) { <path class="spare green" d={lead_path(span)}/> }
       for terminal in terminals { <Ring terminal={terminal}/> }
       if has_tag {
         <g transform="translate({position(:tag).text()})">
