@@ -29,13 +29,16 @@ pub view PryBar() {
 // Prying can't be undone, so this asks first if the drawing is bound to be wrong, or is a guess.
 fn pry() {
   if doubt() is some(detail) {
+    asked_about = (session.tin, session.entry.batch)
     is_sure = await dialog.confirm(
       "Pry it off anyway?",
       detail: "{detail} The lid won't go back on.",
       accept: "Pry it off",
       decline: "Keep working",
     )
-    if not is_sure { return }
+
+    // Another tab may have changed tins while the question was up.
+    if not is_sure or asked_about != (session.tin, session.entry.batch) { return }
   }
 
   session.pry()
