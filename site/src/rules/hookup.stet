@@ -48,6 +48,14 @@ pub fn Hookup.toggling(self, span: Span) -> Hookup? {
 
 // The spare leads that are in use, as the wires that they are.
 pub fn Hookup.leads(self) -> List<Branch> {
+  claim every span: Span {
+    result.has(Branch { place: span, part: :wire }) == (@yellow == span or @green == span)
+  }
+
+  claim every lead in result {
+    lead.part == :wire and not lead.is_reversed and lead.place.end != :tag
+  }
+
   spans.filter(span => @bridges(span)).map(span => Branch { place: span, part: :wire })
 }
 

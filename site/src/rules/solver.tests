@@ -68,6 +68,18 @@ test "a circuit with a diode in every place is solved" (turns: [Bool; 10], hooku
   expect milliamps(branches, hookup: hookup) is "0" | "12"
 }
 
+// The solver panics if no guess is lawful, or if a number overflows.
+test "a crowded drawing is solved for every hookup" (parts: [(circuit.Part, Bool)?; 10]) {
+  branches = circuit.Place.all.filter_map(place => {
+    (part, is_reversed) = try parts[Int(place)]
+    Branch { place, part, is_reversed }
+  })
+
+  for hookup in useful_hookups {
+    expect 0.0 <= reading(wired(branches), hookup).roughly() <= 12.0
+  }
+}
+
 test "readings agree with a simulation of nearly ideal parts" (
   branches: List<Branch>,
   hookup: Hookup,

@@ -11,16 +11,28 @@ pub view HelpDialog(on.close) {
       <h2>"How it works"</h2>
       <button class="ghost" on.click={on.close()}>"Close"</button>
     </header>
-    <p>"Each part in a tin joins two terminals, or in some tins a terminal and a hidden solder tag. No two parts join the same pair."</p>
+    <p>
+      "Each part in a tin joins two terminals, or in some tins a terminal and a hidden solder tag. No two parts join the same pair."
+    </p>
     <Legend part={:resistor(1)} name="A resistor" text="limits the current, equally both ways."/>
-    <Legend part={:diode} name="A diode" text="is a wire the way that it points, and a gap the other way."/>
+    <Legend
+      part={:diode}
+      name="A diode"
+      text="is a wire the way that it points, and a gap the other way."
+    />
     <Legend part={:wire} name="A wire" text="has no resistance at all, and nor has a spare lead."/>
     <h3>"Reading the meter"</h3>
-    <p>"Current goes in by the red clip and out by the black one. The 12 V battery has 1 kΩ of its own, so even a dead short passes only 12 mA. If the tin acts like R kΩ, the meter shows exactly"</p>
+    <p>
+      "Current goes in by the red clip and out by the black one. The 12 V battery has 1 kΩ of its own, so even a dead short passes only 12 mA. If the tin acts like R kΩ, the meter shows exactly"
+    </p>
     <p class="formula">"12 ÷ (1 + R) mA"</p>
-    <p>"Drag a clip to move it, or drag between two terminals to put a spare lead on or take it off. Tapping one and then the other works too."</p>
+    <p>
+      "Drag a clip to move it, or drag between two terminals to put a spare lead on or take it off. Tapping one and then the other works too."
+    </p>
     <h3>"Getting it right"</h3>
-    <p>"Your drawing is right if it reads the same as the tin for every hookup, even if its parts differ. That earns a star. There's another for taking no more readings than par, and a third for taking no hints. Repeating a hookup is free."</p>
+    <p>
+      "Your drawing is right if it reads the same as the tin for every hookup, even if its parts differ. That earns a star. There's another for taking no more readings than par, and a third for taking no hints. Repeating a hookup is free."
+    </p>
     <h3>"Keys"</h3>
     <shortcuts.Sheet commands={keys.commands}/>
   </dialog.Dialog>

@@ -45,7 +45,10 @@ pub view Notebook() {
 
 view Method() {
   <ol class="method">
-    <li><strong>"Measure. "</strong>"Put the clips on two terminals, and take a reading. It's noted here. Try to need only a few."</li>
+    <li>
+      <strong>"Measure. "</strong>
+      "Put the clips on two terminals, and take a reading. It's noted here. Try to need only a few."
+    </li>
     <li><strong>"Draw "</strong>"a circuit that explains every reading."</li>
     <li><strong>"Pry "</strong>"off the lid, and see whether you were right."</li>
   </ol>
