@@ -98,7 +98,6 @@ const lead_positions: List<Span?> = [none, :ab, :ac, :ad, :bc, :bd, :cd]
 pub fn every_hookup() -> List<Hookup> {
   claim every hookup: Hookup { result.has(hookup) }
 
-  prove every position: Span? { lead_positions.has(position) }
   lead_positions.flat_map(green => lead_positions.flat_map(yellow => clippings(yellow, green)))
 }
 

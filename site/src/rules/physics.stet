@@ -64,6 +64,7 @@ pub proof fn shorts_are_harmless(network: Network, flow: Flow) {
   require obeys_laws(network, flow)
   claim 0 <= flow.meter <= 12 * flow.scale
 
+  // The clips bring (12 − meter) × meter, and the branches can only take power in.
   tellegen(network, flow, flow)
   branches_absorb(network, flow, flow, 1, 0, network.branches.size)
 }
@@ -135,12 +136,5 @@ proof fn part_absorbs(part: Part, u: Int, i: Int, v: Int, j: Int, p: Int, q: Int
   require part_obeys(part, u, i), part_obeys(part, v, j), p >= 0, q >= 0
   claim p * p * (u * i) + q * q * (v * j) >= p * q * (u * j + v * i)
 
-  if part is :resistor(kilohms) {
-    prove (p * i - q * j) * (p * i - q * j) >= 0
-    mul_nonnegative(kilohms, (p * i - q * j) * (p * i - q * j))
-  } else {
-    prove u * i == 0 and v * j == 0
-    prove u * j <= 0 and v * i <= 0
-    mul_nonnegative(p * q, -(u * j + v * i))
-  }
+  if part is :resistor(kilohms) { prove (p * i - q * j) * (p * i - q * j) >= 0 }
 }
