@@ -37,3 +37,11 @@ test "hints lead to the answer, and then run out" {
 
   expect tab.texts(css(".suspects strong")) == ["1"] and tab.is_disabled("Hint")
 }
+
+test "the bar shrinks with the logarithm of the circuits that fit" {
+  tab = open_tab("/")
+  tab.click("Take a reading")
+
+  // ln 15 ÷ ln 18 is 0.937.
+  expect tab.attribute(css(".bar div"), "style")?.contains("94%") == true
+}

@@ -27,13 +27,19 @@ test "a right drawing earns its stars, and the tin shows what was inside" {
 
 test "a wrong drawing is shown a hookup that exposes it, and can't be mended" {
   tab = open_tab("/")
-  click_each(tab, ["6 kΩ", "Draw between A and D", "Pry off the lid", "Pry it off"])
+  click_each(tab, ["6 kΩ", "Draw between A and D"])
+  expect tab.is_visible("Doesn't match the list of parts") and tab.count(css("li.done")) == 0
+  click_each(tab, ["Pry off the lid", "Pry it off"])
   expect tab.is_visible("Hook up +A −D")
   expect tab.texts(css(".outcome dd")) == ["4 mA", "12/7 mA"]
   expect tab.texts(css(".readout")) == ["4 mA"]
   expect tab.count(css(".bench .current")) == 1
   tab.reload()
   expect tab.is_disabled("6 kΩ between A and D")
+  expect tab.texts(css(".readout")) == ["0 mA"]
+  expect tab.texts(css(".outcome dd")) == ["4 mA", "12/7 mA"]
+  tab.click("Hook up +A −D")
+  expect tab.texts(css(".readout")) == ["4 mA"]
   tab.click("Another of these")
   expect tab.has_text(css(".lid"), "BATCH 2") and tab.texts(css(".readout")) == ["not read yet"]
 }

@@ -40,6 +40,11 @@ test "the slip lists what might be inside" {
   tab = open_tab("/")
   expect tab.texts(css(".slip li")) == ["1 kΩ", "2 kΩ", "3 kΩ"]
   expect tab.is_visible("Exactly 1 of these")
+
+  // The first bands are brown, red and orange.
+  for index, color in ["#6e3f1c", "#d12b1f", "#f27c0d"] {
+    expect tab.attribute(css(".slip li:nth-child({index + 1}) rect:first-of-type"), "fill") == color
+  }
 }
 
 test "current runs through the drawing from red to black" {
