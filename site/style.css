@@ -26,6 +26,7 @@ body {
 
 h1, h2, h3 { margin-block: 0; font-family: var(--font-heading); letter-spacing: 0 }
 h2 { font-size: 1.3rem }
+dialog.confirm h2 { margin-bottom: 1rem }
 
 svg text {
   text-anchor: middle;

@@ -54,7 +54,6 @@ pub view Bench() {
   }
 
   <div
-    id="bench"
     class="bench"
     class.open={session.attempt.is_open}
     on.pointermove={follow(event)}

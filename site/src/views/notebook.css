@@ -13,7 +13,7 @@
 .readings { border: none; background: none }
 .readings :global(tr) { --row-background: var(--paper) }
 .readings :global(th) { background: var(--paper) }
-.readings :global(:is(th, td)) { padding: 0.35rem 0.4rem; white-space: nowrap }
+.readings :global(:is(th, td)) { padding: 0.35rem 0.3rem; white-space: normal }
 .readings :global(tr:has([aria-current="true"])) { --row-background: #f0e2b8 }
 .likeness { display: block; color: #6b6250 }
 .drawn { color: #a82a1c }

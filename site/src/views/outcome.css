@@ -2,6 +2,7 @@
 .outcome.right { --tone: #1f7a4b }
 h2 { font-size: 1.35rem; color: var(--tone) }
 .inventory { font-size: 0.85rem; color: #5c5444 }
+.inventory span { white-space: nowrap }
 
 .stars { display: flex; margin: 0; padding: 0; list-style: none }
 .stars li { flex: 1; margin: 0; font-size: 0.85rem; text-align: center; color: #6b6250 }

@@ -21,7 +21,11 @@ pub view Outcome(opened: Opened) {
       :exposed(hookup) => <Exposed contents={opened.contents} hookup={hookup}/>
     }
     <p class="inventory">
-      "Inside: {opened.contents.branches.map(branch => branch.label()).join(", ")}."
+      for index, branch in opened.contents.branches {
+        if index == 0 { "Inside: " } else { ", " }
+        <span>{branch.label()}</span>
+      }
+      "."
     </p>
     <div class="row">
       <button class.primary={not is_right} on.click={session.take_fresh_tin()}>

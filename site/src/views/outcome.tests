@@ -20,6 +20,7 @@ test "a right drawing earns its stars, and the tin shows what was inside" {
   expect tab.texts(css(".earned")) == ["Solved", "Within par", "No hints"]
   expect tab.texts(css(".insides text")) == ["2 kΩ"]
   expect tab.attribute(css(".insides .copper"), "d") == "M145 80L145 280"
+  expect tab.texts(css(".inventory")) == ["Inside: 2 kΩ between A and D."]
   tab.click("Next: Fish Hooks")
   expect tab.texts(css(".lid .title")) == ["Fish Hooks"] and tab.count(css(".inked, .insides")) == 0
   expect tab.is_disabled("Undo")
