@@ -67,3 +67,13 @@ test "a hint and too many readings each cost a star" {
   expect tab.texts(css(".stars li")) == ["Solved", "Over par", "Took a hint"]
   expect tab.texts(css(".earned")) == ["Solved"]
 }
+
+test "the answer that was just shown earns nothing on the next batch" {
+  tab = open_tab("/")
+  click_each(tab, ["Pry off the lid", "Pry it off"])
+  expect tab.texts(css(".inventory")) == ["Inside: 2 kΩ between A and D."]
+  click_each(tab, ["Another of these", "2 kΩ", "Draw between A and D"])
+  click_each(tab, ["Pry off the lid", "Pry it off"])
+  expect tab.texts(css(".outcome h2")) == ["Not quite. One hookup gives it away."]
+  expect tab.is_visible(css(".exposing")) and tab.texts(css(".total")) == ["★ 0 of 36"]
+}
