@@ -1,6 +1,7 @@
 // The twelve tins, from the easiest to the hardest.
 import json { Json }
 import ./circuit { Branch, Circuit, Kilohms, Part }
+import ./judge { judge }
 import ./stock { Stock }
 import ./wiring { diode, resistor, reversed_diode, wire, wired }
 
@@ -54,6 +55,12 @@ fn parts(resistors: [Kilohms], diodes: Size = 0, wires: Size = 0) -> List<Part> 
 // The first batch of each tin is chosen to teach something, and the rest are random.
 pub fn Tin.contents(self, batch: Int) -> Circuit {
   if batch == 1 { wired(first_batch(self)) } else { @stock().solder(batch) }
+}
+
+// Nobody can earn a star by drawing what was in one of the nine batches before.
+pub proof fn recent_answers_are_wrong(tin: Tin, earlier: Int, batch: Int) {
+  require 1 <= earlier < batch <= earlier + 9
+  claim judge(tin.contents(batch), tin.contents(earlier)) != :accepted
 }
 
 fn first_batch(tin: Tin) -> List<Branch> {
