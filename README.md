@@ -34,6 +34,11 @@ It's written in Stet, whose pages are experimental. It has been tried only in Ch
   empty or disagrees with a reading, or if the readings leave the answer open.
 - Par is two more than the readings that the hints need for the unluckiest circuit on the list.
 - A batch of a tin is the same for everyone, and the shelf keeps the most stars from any one batch.
+- Among any ten batches in a row of one tin, batch 1 included, no two behave alike, which is to read
+  the same for every hookup. Batches never run out, so a circuit may come back ten batches later.
+- A tin in your saved work keeps its contents, readings and drawing, even if an older page filled it.
+  That one tin may differ from everyone else's, or behave like a batch near it. The next batch is
+  the one that everyone gets.
 - Where wires or diodes are side by side, the laws don't say how they share the current. The moving
   dots show one lawful way.
 
@@ -54,6 +59,8 @@ These hold for every circuit and every hookup, whenever the solver returns an an
   Which hookups are alike is only tested.
 - Measuring, drawing, taking a hint and prying never change what's in the tin. Once the lid is off,
   they don't change the drawing or the count of readings either.
+- A drawing of what any of the nine batches before held is judged wrong, for every tin and every
+  batch. That "Another of these" hands over the next batch is only tested.
 - No circuit has two parts between the same pair.
 
 ## What's only tested
@@ -61,7 +68,8 @@ These hold for every circuit and every hookup, whenever the solver returns an an
 - That the solver always finds an answer. It's also compared with readings worked out by hand, and
   with a separate floating-point simulation of nearly ideal parts.
 - Par and the hints, by playing out every circuit that each tin's list allows.
-- The notice that you have enough readings, what's put in each tin, the stars, and saving.
+- That batches never run out, and that each keeps to its list and has no part that can't be detected.
+- The notice that you have enough readings, the stars, and saving.
 - All that the page shows and does, including dragging, touch, the keys, two tabs and a phone's width.
 
 The answer is in the browser's storage, so the lid only stops those who want it to.
@@ -69,7 +77,8 @@ The answer is in the browser's storage, so the lid only stops those who want it 
 ## The code
 
 - site/src/rules has the rules, with no state or views. Start with circuit, hookup, solver and
-  judge. physics has the laws as mathematics, and the proof that they allow one reading.
+  judge. physics has the laws as mathematics, and the proof that they allow one reading. family
+  sorts circuits into ten families by their readings, and shelf takes batches from each in turn.
 - site/src/session.stet has the page's state, and site/src/views draws it.
 
 It uses Stet's look, icons, dialogs, toasts, tooltips, shortcuts, data table and undo. The shelf is a

@@ -1,6 +1,7 @@
 // The twelve tins, from the easiest to the hardest.
 import json { Json }
 import ./circuit { Branch, Circuit, Kilohms, Part }
+import ./family { Family, alike_circuits_share_a_family, family_count, family_of }
 import ./judge { judge }
 import ./stock { Stock }
 import ./wiring { diode, resistor, reversed_diode, wire, wired }
@@ -54,13 +55,31 @@ fn parts(resistors: [Kilohms], diodes: Size = 0, wires: Size = 0) -> List<Part> 
 
 // The first batch of each tin is chosen to teach something, and the rest are random.
 pub fn Tin.contents(self, batch: Int) -> Circuit {
-  if batch == 1 { wired(first_batch(self)) } else { @stock().solder(batch) }
+  claim family_of(result) == @family(batch)
+
+  if batch == 1 { wired(first_batch(self)) } else { @stock().solder(@family(batch), batch) }
+}
+
+// Batches come from each family in turn, so they differ with no need to work out the earlier ones.
+fn Tin.family(self, batch: Int) -> Family {
+  (family_of(wired(first_batch(self))) + (batch - 1).floor_mod(family_count)) % family_count
 }
 
 // Nobody can earn a star by drawing what was in one of the nine batches before.
 pub proof fn recent_answers_are_wrong(tin: Tin, earlier: Int, batch: Int) {
   require 1 <= earlier < batch <= earlier + 9
-  claim judge(tin.contents(batch), tin.contents(earlier)) != :accepted
+
+  // That a batch is always found, and that the solver can always read it, are only tested.
+  require tin.contents(batch) returns _, tin.contents(earlier) returns _
+
+  spec contents = tin.contents(batch)
+  spec seen = tin.contents(earlier)
+
+  require judge(contents, seen) returns _, family_of(contents) returns _, family_of(seen) returns _
+
+  claim judge(contents, seen) != :accepted
+
+  alike_circuits_share_a_family(contents, seen)
 }
 
 fn first_batch(tin: Tin) -> List<Branch> {

@@ -9,6 +9,14 @@ test "every tin holds what its list says, and no part that can't be detected" {
   expect tin.stock().allows(contents) and has_no_idle_part(contents)
 }
 
+// A later batch searches the same circuits in another order, so it finds one too.
+test "batches never run out, since every tin has a circuit in every family" {
+  set_time_limit(5m)
+  (stock, family) = (Tin.all[each(0..12)].stock(), each(0..family_count))
+  contents = stock.solder(family, 0)
+  expect stock.allows(contents) and has_no_idle_part(contents)
+}
+
 fn batches(tin: Tin, first: Int, count: Size) -> List<Circuit> {
   List.filled_by(count, index => tin.contents(first + index))
 }

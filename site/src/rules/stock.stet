@@ -1,6 +1,7 @@
 // The list of what might be inside a tin, and the circuits that it allows.
 import random
 import ./circuit { Branch, Circuit, Part, Place, places }
+import ./family { Family, family_of }
 import ./hookup { useful_hookups }
 import ./judge { first_difference }
 
@@ -46,11 +47,14 @@ fn ways_to_fit(part: Part, place: Place) -> List<Branch> {
   if part == :diode { [forward, Branch { place, part, is_reversed: true }] } else { [forward] }
 }
 
-// Picks a circuit at random, from those in which the meter can detect every part.
-pub fn Stock.solder(self, seed: Int) -> Circuit {
+// Picks one of a family's circuits at random, from those in which the meter can detect every part.
+pub fn Stock.solder(self, family: Family, seed: Int) -> Circuit {
+  claim family_of(result) == family
+
   var circuits = @circuits(), rng = random.new(seed)
   rng.shuffle(edit circuits)
-  circuits.first_where(has_no_idle_part) else panic("every stock on the shelf has such a circuit")
+  circuits.first_where(circuit => family_of(circuit) == family and has_no_idle_part(circuit))
+    else panic("every stock on the shelf has such a circuit in every family")
 }
 
 pub fn has_no_idle_part(circuit: Circuit) -> Bool {

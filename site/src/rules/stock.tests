@@ -30,7 +30,7 @@ test "a part that's shorted out or leads nowhere is idle" {
 
 test "fresh tins vary, and keep to the list" {
   stock = Stock { ..mixed, has_tag: true }
-  tins = List.filled_by(10, seed => stock.solder(seed))
+  tins = List.filled_by(10, seed => stock.solder(seed, seed))
   expect tins.all(tin => stock.allows(tin) and has_no_idle_part(tin))
   expect Set.of(tins).size >= 8
 }
