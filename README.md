@@ -60,7 +60,9 @@ These hold for every circuit and every hookup, whenever the solver returns an an
 - Measuring, drawing, taking a hint and prying never change what's in the tin. Once the lid is off,
   they don't change the drawing or the count of readings either.
 - A drawing of what any of the nine batches before held is judged wrong, for every tin and every
-  batch. That "Another of these" hands over the next batch is only tested.
+  batch.
+- Swapping an opened tin gives the next batch, which depends only on the tin and the batch's number.
+  It never replaces a sealed tin, or touches the work on another.
 - No circuit has two parts between the same pair.
 
 ## What's only tested

@@ -1,4 +1,4 @@
-import test_tabs { css, open_tab }
+import test_tabs { BrowserTab, css, open_tab }
 
 with test_tabs
 
@@ -26,6 +26,99 @@ test "a damaged save starts the shelf again" {
   expect tab.texts(css(".lid .title")) == ["Peppermints"]
 }
 
+fn pry_anyway(tab: BrowserTab) {
+  tab.click("Pry off the lid")
+  tab.click("Pry it off")
+}
+
+fn pry_and_replace(tab: BrowserTab, stars: Int) {
+  pry_anyway(tab)
+  expect tab.count(css(".earned")) == stars
+  tab.click("Another of these")
+}
+
+fn draw_parts(tab: BrowserTab, parts: [(Str, Str)]) {
+  for (part, place) in parts {
+    tab.click(css(".tools button", text: part))
+    tab.click("Draw between {place}")
+  }
+}
+
+fn draw_first_treacle(tab: BrowserTab) {
+  draw_parts(tab, [("3 kΩ", "A and D"), ("2 kΩ", "C and the tag")])
+  draw_parts(tab, [("diode", "A and the tag"), ("diode", "B and the tag")])
+  tab.click("diode from B to the tag")
+}
+
+// An older page wrote this, when batch 2 of Peppermints held 2 kΩ between A and D.
+const older_save = `{"tin":"peppermints","entries":[["peppermints",{"batch":2,"attempt":{`
+  + `"contents":{"branches":[{"place":"ad","part":{"resistor":2},"is_reversed":false}]},`
+  + `"tried":[{"red":"a","black":"d"}],"drawing":{"branches":[]},"took_hint":false,`
+  + `"is_open":false},"best":0}]]}`
+
+fn open_saved(text: Str) -> BrowserTab {
+  tab = open_tab("/")
+  tab.store(:local, "sealed-tin", text)
+  tab.reload()
+  tab
+}
+
+test "a saved tin keeps what an older page put in it, and the next batch is everyone's" {
+  tab = open_saved(older_save)
+  expect tab.is_visible("BATCH 2") and tab.texts(css(".recall span")) == ["+A", "−D"]
+  expect tab.texts(css(".meter")) == ["4 mA"]
+  draw_parts(tab, [("2 kΩ", "A and D")])
+  tab.click("Pry off the lid")
+  expect tab.is_visible("That's it, part for part!")
+
+  newcomer = open_tab("/", browser: "newcomer")
+  pry_anyway(newcomer)
+  for student in [newcomer, newcomer, tab] {
+    student.click("Another of these")
+    pry_anyway(student)
+  }
+
+  for student in [newcomer, tab] {
+    expect student.texts(css(".inventory")) == ["Inside: 3 kΩ between A and D."]
+  }
+}
+
+test "right drawings and wrong ones lead to the same batch" {
+  set_time_limit(2m)
+  (right, wrong) = (open_tab("/"), open_tab("/", browser: "other"))
+  for tab in [right, wrong] {
+    tab.click(css(".to-shelf"))
+    tab.click("Black Treacle")
+  }
+
+  draw_first_treacle(right)
+  pry_and_replace(right, stars: 3)
+  draw_parts(right, [("2 kΩ", "A and D"), ("3 kΩ", "D and the tag")])
+  draw_parts(right, [("diode", "B and C"), ("diode", "C and the tag")])
+  pry_and_replace(right, stars: 3)
+  for _ in 0..2 { pry_and_replace(wrong, stars: 0) }
+
+  for tab in [right, wrong] {
+    expect tab.is_visible("BATCH 3")
+    pry_anyway(tab)
+    expect tab.texts(css(".inventory span")) == [
+      "2 kΩ between A and C",
+      "3 kΩ between B and D",
+      "diode from the tag to A",
+      "diode from D to the tag",
+    ]
+  }
+}
+
+test "the largest tin's millionth batch is followed by another" {
+  set_time_limit(2m)
+  tab = open_saved(
+    older_save.replace("peppermints", "black_treacle").replace(`"batch":2`, `"batch":1000000`)
+  )
+  pry_and_replace(tab, stars: 0)
+  expect tab.is_visible("BATCH 1000001")
+}
+
 test "the largest tin can be played to its end" {
   set_time_limit(2m)
   tab = open_tab("/")
@@ -39,15 +132,7 @@ test "the largest tin can be played to its end" {
     tab.click("Take a reading")
   }
 
-  for (part, place) in [
-    ("3 kΩ", "A and D"), ("2 kΩ", "C and the tag"), ("diode", "A and the tag"),
-    ("diode", "B and the tag"),
-  ] {
-    tab.click(css(".tools button", text: part))
-    tab.click("Draw between {place}")
-  }
-
-  tab.click("diode from B to the tag")
+  draw_first_treacle(tab)
   tab.click("Pry off the lid")
   expect tab.texts(css(".earned")) == ["Solved", "Within par"]
   tab.click("Another of these")

@@ -44,6 +44,18 @@ pub fn Progress.work_on(edit self, tin: Tin, change: pure fn(edit Attempt)) {
 
 // Swaps an opened tin for a sealed one from the next batch. Unfinished work is never thrown away.
 pub fn Progress.replace(edit self, tin: Tin) {
+  spec earlier = old @entry(tin)
+  claim if earlier.attempt.is_open {
+    @entry(tin).batch == earlier.batch + 1
+      and @entry(tin).attempt == Attempt(tin.contents(@entry(tin).batch))
+  } else {
+    identical(self, old self)
+  }
+
+  claim every other: Tin {
+    other == tin or @entries.get(other) == old @entries.get(other)
+  }
+
   entry = @entry(tin)
   if not entry.attempt.is_open { return }
   batch = entry.batch + 1
