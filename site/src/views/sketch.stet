@@ -74,7 +74,7 @@ view Sheet() {
 
   <div class="graph-paper" class.final={session.attempt.is_open}>
     <svg viewBox="0 0 {plan_width} {plan_height}" aria-hidden="true">
-      <text class="note" x="280" y="20">{instruction()}</text>
+      <text class="note instruction" x="280" y="20">{instruction()}</text>
       for place in places(has_tag) {
         <path
           class="reach"

@@ -62,3 +62,10 @@ test "current runs through the drawing from red to black" {
   expect tab.texts(css(".prediction strong")) == ["6 mA"]
   expect tab.attribute(css(".current.backward"), "d") == b_to_c
 }
+
+test "a spare lead on A–B is clear of the instruction" {
+  tab = open_tab("/")
+  tab.click("Bridge A–B")
+  expect tab.texts(css(".instruction")) == ["Pick a place for a 1 kΩ resistor."]
+  expect not tab.bounding_box(css(".instruction")).overlaps(tab.bounding_box(css(".spare")))
+}
