@@ -1,4 +1,4 @@
-import test_tabs { css, open_tab }
+import test_tabs { BrowserTab, css, open_tab }
 
 with test_tabs
 
@@ -68,4 +68,34 @@ test "a spare lead on A–B is clear of the instruction" {
   tab.click("Bridge A–B")
   expect tab.texts(css(".instruction")) == ["Pick a place for a 1 kΩ resistor."]
   expect not tab.bounding_box(css(".instruction")).overlaps(tab.bounding_box(css(".spare")))
+}
+
+test "every tool's whole instruction is clear of every lead, and doesn't move the sheet" {
+  set_time_limit(5m)
+  tab = open_tab("/")
+  tab.resize(each(390, 1024, 1366), 800)
+  sheet_top = depth_of_sheet(tab)
+  for (tool, instruction) in [
+    ("1 kΩ", "Pick a place for a 1 kΩ resistor."),
+    ("2 kΩ", "Pick a place for a 2 kΩ resistor."),
+    ("3 kΩ", "Pick a place for a 3 kΩ resistor."),
+    ("6 kΩ", "Pick a place for a 6 kΩ resistor."),
+    ("diode", "Pick a place for a diode, and again to turn it round."),
+    ("wire", "Pick a place for a wire."),
+    ("erase", "Pick a part to rub it out."),
+  ] {
+    tab.click(css(".tools button", text: tool))
+    expect tab.texts(css(".instruction")) == [instruction]
+    expect not tab.overflows_horizontally(css(".instruction")) and depth_of_sheet(tab) == sheet_top
+    for span in ["A–B", "A–C", "A–D", "B–C", "B–D", "C–D"] {
+      tab.click("Bridge {span}")
+      expect not tab.bounding_box(css(".instruction")).overlaps(tab.bounding_box(css(".spare")))
+      tab.click("Bridge {span}")
+    }
+  }
+}
+
+// This is measured from the tools, since a click may scroll the page.
+fn depth_of_sheet(tab: BrowserTab) -> F64 {
+  (tab.bounding_box(css(".graph-paper")).y - tab.bounding_box(css(".tools")).y).round()
 }
