@@ -13,6 +13,16 @@
 .tools button :global(svg) { width: 100%; height: 1.15rem }
 .tools button[aria-pressed="true"] { background: var(--ink); color: white }
 
+/* It shrinks to stay on one line, so that choosing a tool doesn't move the sheet. */
+.instruction {
+  margin: 0;
+  color: #5b6684;
+  font: italic min(1rem, 4cqi) var(--font-heading);
+  text-align: center;
+}
+
+section { container-type: inline-size }
+
 .graph-paper {
   --current-color: #f08a12;
   position: relative;
@@ -62,4 +72,4 @@ text { fill: currentColor; font-size: 17px; font-weight: bold }
   .seat:enabled:hover { background: #e0b04c38 }
 }
 
-.final :is(.vacancy, .reach, svg > .note) { display: none }
+.final :is(.vacancy, .reach) { display: none }

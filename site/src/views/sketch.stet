@@ -17,7 +17,10 @@ pub view Sketch() {
     <header>
       <h2>"Your drawing"</h2> if is_sealed { <HistoryButtons/> }
     </header>
-    if is_sealed { <Tools/> }
+    if is_sealed {
+      <Tools/>
+      <p class="instruction">{instruction()}</p>
+    }
     <Sheet/>
     <p class="prediction">
       "Hooked up like the tin, this would read "
@@ -74,7 +77,6 @@ view Sheet() {
 
   <div class="graph-paper" class.final={session.attempt.is_open}>
     <svg viewBox="0 0 {plan_width} {plan_height}" aria-hidden="true">
-      <text class="note instruction" x="280" y="20">{instruction()}</text>
       for place in places(has_tag) {
         <path
           class="reach"
