@@ -34,8 +34,9 @@ It's written in Stet, whose pages are experimental. It has been tried only in Ch
   empty or disagrees with a reading, or if the readings leave the answer open.
 - Par is two more than the readings that the hints need for the unluckiest circuit on the list.
 - A batch of a tin is the same for everyone, and the shelf keeps the most stars from any one batch.
-- Among any ten batches in a row of one tin, batch 1 included, no two behave alike, which is to read
-  the same for every hookup. Batches never run out, so a circuit may come back ten batches later.
+- Among any ten batches in a row of one tin, batch 1 included, no two behave alike. Circuits behave
+  alike if every hookup reads the same for both, however they're wired. Batches never run out, and
+  a circuit may come back ten batches later.
 - A tin in your saved work keeps its contents, readings and drawing, even if an older page filled it.
   That one tin may differ from everyone else's, or behave like a batch near it. The next batch is
   the one that everyone gets.
@@ -60,7 +61,7 @@ These hold for every circuit and every hookup, whenever the solver returns an an
 - Measuring, drawing, taking a hint and prying never change what's in the tin. Once the lid is off,
   they don't change the drawing or the count of readings either.
 - A drawing of what any of the nine batches before held is judged wrong, for every tin and every
-  batch.
+  batch. That leaves out a saved tin that an older page filled.
 - Swapping an opened tin gives the next batch, which depends only on the tin and the batch's number.
   It never replaces a sealed tin, or touches the work on another.
 - No circuit has two parts between the same pair.
