@@ -51,9 +51,9 @@ These hold for every circuit and every hookup, whenever the solver returns an an
   fraction that's computed. The solver's own working isn't proved. Its answer is checked against
   the laws on every call, by a check that's proved to match them.
 - A reading is always from 0 to 12 mA, so a short is harmless.
-- A drawing is accepted just when every hookup gives the same fraction for it as for the tin, and
-  the hookup that's chosen for a wrong one gives two different fractions. That equal values always
-  reduce to the same fraction is only tested.
+- A drawing is accepted just when every hookup gives the same reading for it as for the tin, and
+  the hookup that's chosen for a wrong one gives two different readings. A fraction is always in its
+  lowest terms, and two are equal just when their values are.
 - The count of circuits that still fit keeps just those that explain every reading. Listing the
   circuits to begin with is only tested.
 - While the lid is on, the meter answers only for a hookup that's like one that has been counted.

@@ -1,5 +1,6 @@
 // Decides whether a drawing is right, by how it behaves and never by how it looks.
 import ./circuit { Circuit }
+import ./fraction { have_same_value }
 import ./hookup { Hookup, every_hookup }
 import ./solver { reading }
 
@@ -9,6 +10,15 @@ pub fn judge(contents: Circuit, drawing: Circuit) -> Verdict {
   claim (result == :accepted)
     == (every hookup: Hookup { reading(drawing, hookup) == reading(contents, hookup) })
   claim if result is :exposed(hookup) { reading(drawing, hookup) != reading(contents, hookup) }
+
+  // It's the readings' values that count, and not how their fractions are written.
+  claim (result == :accepted) == (every hookup: Hookup {
+    have_same_value(reading(drawing, hookup), reading(contents, hookup))
+  })
+
+  claim if result is :exposed(hookup) {
+    not have_same_value(reading(drawing, hookup), reading(contents, hookup))
+  }
 
   // Nobody who draws just what's in the tin is told that they're wrong.
   claim if identical(drawing, contents) { result == :accepted }
