@@ -58,6 +58,8 @@ These hold for every circuit and every hookup, whenever the solver returns an an
   circuits to begin with is only tested.
 - While the lid is on, the meter answers only for a hookup that's like one that has been counted.
   Which hookups are alike is only tested.
+- The notebook has the tin's own reading for each hookup that was counted, in order, and an opened
+  tin gives up just what it holds.
 - Measuring, drawing, taking a hint and prying never change what's in the tin. Once the lid is off,
   they don't change the drawing or the count of readings either.
 - A drawing of what any of the nine batches before held is judged wrong, for every tin and every

@@ -1,7 +1,7 @@
 // One student's work on one tin, from the first reading until the lid comes off.
 import json { Json }
 import ./circuit { Circuit }
-import ./deduction { Measurement }
+import ./deduction { Measurement, explains }
 import ./fraction { Fraction }
 import ./hookup { Hookup }
 import ./judge { Verdict, judge }
@@ -15,10 +15,22 @@ pub type Attempt {
   pub readonly took_hint: Bool = false,
   pub readonly is_open: Bool = false,
 }
+  // No work on a tin changes what's in it, and once the lid is off nothing changes at all.
+  claim every method {
+    identical(@contents, old @contents) and (if old @is_open { identical(self, old self) })
+  }
 
 pub Attempt is Json
 
-pub fn Attempt.new(take contents: Circuit) -> Attempt { Attempt { contents } }
+// What's really in the tin, for other modules' claims. No code can call this.
+pub spec fn Attempt.inside(self) -> Circuit { @contents }
+
+pub fn Attempt.new(take contents: Circuit) -> Attempt {
+  claim identical(result.inside(), contents), not result.is_open, not result.took_hint
+  claim result.tried.is_empty(), result.drawing.branches.is_empty()
+
+  Attempt { contents }
+}
 
 pub fn Attempt.has_tried(self, hookup: Hookup) -> Bool {
   @tried.any(tried => tried.is_like(hookup))
@@ -41,7 +53,14 @@ pub fn Attempt.meter(self, hookup: Hookup) -> Fraction? {
   if @is_open or @has_tried(hookup) { reading(@contents, hookup) } else { none }
 }
 
+// The notebook has a line for each hookup that was counted, with what the tin reads for it.
 pub fn Attempt.measurements(self) -> List<Measurement> {
+  claim result.map(taken => taken.hookup) == @tried
+  claim every taken in result { taken.milliamps == reading(@contents, taken.hookup) }
+
+  // So it never rules out what's really inside.
+  claim every taken in result { explains(@contents, taken) }
+
   @tried.map(hookup => Measurement { hookup, milliamps: reading(@contents, hookup) })
 }
 
@@ -68,6 +87,7 @@ pub data Opened { contents: Circuit, verdict: Verdict }
 
 pub fn Attempt.opened(self) -> Opened? {
   claim (result is not none) == @is_open
+  claim if result is some(opened) { identical(opened.contents, @contents) }
   claim if result is some(opened) { opened.verdict == judge(@contents, @drawing) }
 
   if not @is_open { return none }

@@ -29,6 +29,13 @@ pub Progress is Json
 pub fn Progress.new() -> Progress { Progress {} }
 
 pub fn Progress.entry(self, tin: Tin) -> Entry {
+  // Saved work comes back as it is, and a tin that hasn't been touched is a sealed batch 1.
+  claim if @entries.get(tin) is some(saved) {
+    identical(result, saved)
+  } else {
+    result.batch == 1 and result.best == 0 and result.attempt == Attempt(tin.contents(1))
+  }
+
   @entries.get(tin) else Entry { attempt: Attempt(tin.contents(1)) }
 }
 
