@@ -62,6 +62,9 @@ These hold for every circuit and every hookup, whenever the solver returns an an
   tin gives up just what it holds.
 - Measuring, drawing, taking a hint and prying never change what's in the tin. Once the lid is off,
   they don't change the drawing or the count of readings either.
+- There are no stars unless the lid is off and the drawing is right. Then there are three, less one
+  for going over par and one for a hint. A tin's best never falls, even when it's swapped for the
+  next batch, and rises only to the stars just earned. The shelf's total is the sum of the bests.
 - A drawing of what any of the nine batches before held is judged wrong, for every tin and every
   batch. That leaves out a saved tin that an older page filled.
 - Swapping an opened tin gives the next batch, which depends only on the tin and the batch's number.
@@ -74,7 +77,7 @@ These hold for every circuit and every hookup, whenever the solver returns an an
   with a separate floating-point simulation of nearly ideal parts.
 - Par and the hints, by playing out every circuit that each tin's list allows.
 - That batches never run out, and that each keeps to its list and has no part that can't be detected.
-- The notice that you have enough readings, the stars, and saving.
+- The notice that you have enough readings, and saving.
 - All that the page shows and does, including dragging, touch, the keys, two tabs and a phone's width.
 
 The answer is in the browser's storage, so the lid only stops those who want it to.
