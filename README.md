@@ -60,8 +60,8 @@ These hold for every circuit and every hookup, whenever the solver returns an an
   Which hookups are alike is only tested.
 - The notebook has the tin's own reading for each hookup that was counted, in order, and an opened
   tin gives up just what it holds.
-- Measuring, drawing, taking a hint and prying never change what's in the tin. Once the lid is off,
-  they don't change the drawing or the count of readings either.
+- Measuring, drawing, taking a hint and prying never change what's in the tin, its batch, or the
+  work on any other tin. Once the lid is off, they don't change the work on that one either.
 - There are no stars unless the lid is off and the drawing is right. Then there are three, less one
   for going over par and one for a hint. A tin's best never falls, even when it's swapped for the
   next batch, and rises only to the stars just earned. The shelf's total is the sum of the bests.

@@ -50,6 +50,15 @@ pub type Progress { pub tin: Tin = :peppermints, entries: Map<Tin, Entry> = Map(
     }
   }
 
+  // No change reaches two tins.
+  claim every method {
+    any changed: Tin {
+      every other: Tin {
+        other == changed or identical(@entries.get(other), old @entries.get(other))
+      }
+    }
+  }
+
 spec fn best_in(entries: Map<Tin, Entry>, tin: Tin) -> Int { entries.get(tin)?.best else 0 }
 
 pub Entry is Json
@@ -82,6 +91,16 @@ pub fn Progress.total_stars(self) -> Int {
 pub fn Progress.work_on(edit self, tin: Tin, change: pure fn(edit Attempt)) {
   claim @entry(tin).best == max(old @entry(tin).best, stars_due(@entry(tin).attempt, tin.par()))
 
+  // The work on every other tin is left alone.
+  claim @tin == old @tin
+  claim every other: Tin { other == tin or identical(@entry(other), old @entry(other)) }
+
+  // No change that the page passes refills the tin, or goes back on an opened one.
+  spec earlier = old @entry(tin)
+  claim @entry(tin).batch == earlier.batch
+  claim identical(@entry(tin).attempt.inside(), earlier.attempt.inside())
+  claim if earlier.attempt.is_open { identical(@entry(tin).attempt, earlier.attempt) }
+
   var entry = @entry(tin)
   change(edit entry.attempt)
   entry.best = max(entry.best, score(entry.attempt, tin.par()).stars())
@@ -98,6 +117,7 @@ pub fn Progress.replace(edit self, tin: Tin) {
     identical(self, old self)
   }
 
+  claim @tin == old @tin
   claim every other: Tin {
     other == tin or @entries.get(other) == old @entries.get(other)
   }
