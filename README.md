@@ -57,7 +57,8 @@ These hold for every circuit and every hookup, whenever the solver returns an an
 - The count of circuits that still fit keeps just those that explain every reading. Listing the
   circuits to begin with is only tested.
 - While the lid is on, the meter answers only for a hookup that's like one that has been counted.
-  Which hookups are alike is only tested.
+- Two hookups count as alike just when they make the same connections, and one counts as a short
+  just when the spare leads join its clips. Every other hookup is like one of the useful ones.
 - The notebook has the tin's own reading for each hookup that was counted, in order, and an opened
   tin gives up just what it holds.
 - Measuring, drawing, taking a hint and prying never change what's in the tin, its batch, or the

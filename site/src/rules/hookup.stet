@@ -67,25 +67,81 @@ pub fn Hookup.label(self) -> Text {
   if bridged.is_empty() { clips } else { "{clips}, bridging {bridged.join(" and ")}" }
 }
 
+// Whether the spare leads make a path between two terminals. There are only two, so it's short.
+pub spec fn Hookup.joins(self, a: Terminal, b: Terminal) -> Bool {
+  a == b or runs_between(@yellow, a, b) or runs_between(@green, a, b) or terminals.any(via => {
+    (runs_between(@yellow, a, via) and runs_between(@green, via, b))
+      or (runs_between(@green, a, via) and runs_between(@yellow, via, b))
+  })
+}
+
+spec fn runs_between(lead: Span?, a: Terminal, b: Terminal) -> Bool {
+  lead is some(span)
+    and ((span.start == a and span.end == b) or (span.start == b and span.end == a))
+}
+
+spec fn Hookup.group_of(self, terminal: Terminal) -> Int {
+  if @joins(terminal, :a) { return 0 }
+  if @joins(terminal, :b) { return 1 }
+  if @joins(terminal, :c) { 2 } else { 3 }
+}
+
+spec fn Hookup.true_groups(self) -> [Int] {
+  [@group_of(:a), @group_of(:b), @group_of(:c), @group_of(:d)]
+}
+
 // For each terminal, the first of those that the spare leads join it to.
 fn Hookup.groups(self) -> List<Int> {
+  claim result == @true_groups()
+
   var groups: List<Int> = [0, 1, 2, 3]
-  for lead in @leads() {
+  for done, lead in @leads() {
+    invariant groups == groups_after(@leads()[..done])
+
     (a, b) = (groups[Int(lead.from())], groups[Int(lead.to())])
     groups = groups.map(group => if group == max(a, b) { min(a, b) } else { group })
   }
 
+  proof groups_follow_the_leads(self)
   groups
+}
+
+spec fn groups_after(leads: [Branch]) -> [Int] {
+  require every lead in leads { lead.place.end != :tag }
+  claim result.size == 4
+
+  lead = leads.last() else return [0, 1, 2, 3]
+  groups = groups_after(leads[..leads.size - 1])
+  (a, b) = (groups[Int(lead.from())], groups[Int(lead.to())])
+  groups.map(group => if group == max(a, b) { min(a, b) } else { group })
+}
+
+proof fn groups_follow_the_leads(hookup: Hookup) {
+  claim groups_after(hookup.leads()) == hookup.true_groups()
+
+  cases hookup.yellow, hookup.green, hookup.yellow else :ab, hookup.green else :ab
 }
 
 // Whether the spare leads join the clips, so that the current has no need of the tin.
 pub fn Hookup.is_short(self) -> Bool {
+  claim result == @joins(@red, @black)
+
   groups = @groups()
   groups[Int(@red)] == groups[Int(@black)]
 }
 
 // Whether both make the same connections, as when a clip moves to the other end of a spare lead.
+pub spec fn are_alike(one: Hookup, other: Hookup) -> Bool {
+  one.joins(one.red, other.red)
+    and one.joins(one.black, other.black)
+    and (every a: Terminal {
+      every b: Terminal { one.joins(a, b) == other.joins(a, b) }
+    })
+}
+
 pub fn Hookup.is_like(self, other: Hookup) -> Bool {
+  claim result == are_alike(self, other)
+
   groups = @groups()
   groups == other.groups()
     and groups[Int(@red)] == groups[Int(other.red)]
@@ -113,6 +169,19 @@ fn clippings(yellow: Span?, green: Span?) -> List<Hookup> {
 
 // One of each set of hookups that are alike, leaving out the shorts, which say nothing of a tin.
 pub const useful_hookups: List<Hookup> = find_useful_hookups()
+
+// Every hookup is a short, or is like a useful one.
+pub proof fn useful_hookups_cover(hookup: Hookup) {
+  claim hookup.joins(hookup.red, hookup.black)
+    or useful_hookups.any(useful => are_alike(useful, hookup))
+
+  cases hookup.yellow,
+    hookup.green,
+    hookup.yellow else :ab,
+    hookup.green else :ab,
+    hookup.red,
+    hookup.black
+}
 
 fn find_useful_hookups() -> List<Hookup> {
   var useful = List<Hookup>()
