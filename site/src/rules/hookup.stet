@@ -48,6 +48,7 @@ pub fn Hookup.toggling(self, span: Span) -> Hookup? {
 
 // The spare leads that are in use, as the wires that they are.
 pub fn Hookup.leads(self) -> List<Branch> {
+  claim result.size <= 2
   claim every span: Span {
     result.has(Branch { place: span, part: :wire }) == (@yellow == span or @green == span)
   }

@@ -7,12 +7,25 @@ pub const battery_volts = 12
 // This is the battery's built-in limit, which holds even a dead short to 12 mA.
 pub const battery_kilohms = 1
 
+// That's a part in each of the ten places, and two spare leads.
+pub const max_branches = 12
+
 // Everything that's connected: the tin's parts, the spare leads, and the battery's two clips.
 pub data Network { branches: List<Branch>, red: Node, black: Node }
+  where branches.size <= max_branches
 
 // The volts at each node, and the milliamps in each branch and in the meter. They're fractions,
 // which all have `scale` as their denominator.
 pub data Flow { scale: Int, volts: [Int; node_count], currents: List<Int>, meter: Int }
+
+// Its numbers are small enough to be checked with no risk of overflow.
+pub spec fn Flow.is_modest(self) -> Bool {
+  most = 1 << 58
+  @scale <= most
+    and -most <= @meter <= most
+    and (every volts in @volts { -most <= volts <= most })
+    and (every current in @currents { -most <= current <= most })
+}
 
 pub fn drop_across(branch: Branch, volts: [Int; node_count]) -> Int {
   volts[Int(branch.from())] - volts[Int(branch.to())]

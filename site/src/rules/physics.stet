@@ -4,19 +4,34 @@ import ./circuit { Branch, Node, Part }
 import ./laws { Flow, Network }
 
 pub spec fn obeys_laws(network: Network, flow: Flow) -> Bool {
+  is_balanced(network, flow) and parts_obey(network.branches, flow, network.branches.size)
+}
+
+// The battery's law and Kirchhoff's.
+pub spec fn is_balanced(network: Network, flow: Flow) -> Bool {
   (branches, red, black) = (network.branches, network.red, network.black)
-  flow.scale > 0
+  obeys_battery(network, flow)
     and flow.currents.size == branches.size
-    and flow.volts[Int(red)] - flow.volts[Int(black)] == 12 * flow.scale - flow.meter
-    and (every i in 0..branches.size {
-      part_obeys(branches[i].part, drop(branches[i], flow), flow.currents[i])
-    })
     and (every node: Node {
       leaving(node, branches, flow.currents, branches.size) == share(node, red, black, flow.meter)
     })
 }
 
-spec fn part_obeys(part: Part, volts: Int, current: Int) -> Bool {
+pub spec fn obeys_battery(network: Network, flow: Flow) -> Bool {
+  flow.scale > 0
+    and flow.volts[Int(network.red)] - flow.volts[Int(network.black)]
+      == 12 * flow.scale - flow.meter
+}
+
+pub spec fn parts_obey(branches: [Branch], flow: Flow, count: Size) -> Bool {
+  require count <= branches.size, count <= flow.currents.size
+
+  every i in 0..count {
+    part_obeys(branches[i].part, drop(branches[i], flow), flow.currents[i])
+  }
+}
+
+pub spec fn part_obeys(part: Part, volts: Int, current: Int) -> Bool {
   match part {
     :wire => volts == 0
     :resistor(kilohms) => volts == kilohms * current
@@ -24,7 +39,7 @@ spec fn part_obeys(part: Part, volts: Int, current: Int) -> Bool {
   }
 }
 
-spec fn drop(branch: Branch, flow: Flow) -> Int {
+pub spec fn drop(branch: Branch, flow: Flow) -> Int {
   flow.volts[Int(branch.from())] - flow.volts[Int(branch.to())]
 }
 
@@ -38,8 +53,26 @@ pub spec fn leaving(node: Node, branches: [Branch], currents: [Int], count: Size
     + share(node, branches[last].from(), branches[last].to(), currents[last])
 }
 
-spec fn share(node: Node, from: Node, to: Node, current: Int) -> Int {
+pub spec fn share(node: Node, from: Node, to: Node, current: Int) -> Int {
   (if node == from { current } else { 0 }) - (if node == to { current } else { 0 })
+}
+
+// The laws as they'd be if each link were a wire, and every other diode a gap.
+pub spec fn follows_guess(network: Network, is_link: [Bool], flow: Flow) -> Bool {
+  is_balanced(network, flow) and parts_follow_guess(network.branches, is_link, flow)
+}
+
+pub spec fn parts_follow_guess(branches: [Branch], is_link: [Bool], flow: Flow) -> Bool {
+  is_link.size == branches.size
+    and flow.currents.size == branches.size
+    and (every i in 0..branches.size {
+      part_follows(branches[i].part, is_link[i], drop(branches[i], flow), flow.currents[i])
+    })
+}
+
+pub spec fn part_follows(part: Part, is_link: Bool, volts: Int, current: Int) -> Bool {
+  if is_link { return volts == 0 }
+  if part is :resistor(kilohms) { volts == kilohms * current } else { current == 0 }
 }
 
 // Diodes can leave some voltages and currents undecided, but never the meter's. So whichever

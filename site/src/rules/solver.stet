@@ -3,15 +3,36 @@
 import ./circuit { Branch, Circuit, node_count }
 import ./fraction { Fraction }
 import ./hookup { Hookup }
-import ./laws { Flow, Network, battery_kilohms, battery_volts, drop_across, is_lawful }
+import ./laws {
+  Flow, Network, battery_kilohms, battery_volts, drop_across, is_lawful, max_branches,
+}
 import ./nodal { Equations, Solution }
-import ./physics { obeys_laws, shorts_are_harmless, the_laws_allow_one_reading }
+import ./physics { follows_guess, obeys_laws, shorts_are_harmless, the_laws_allow_one_reading }
+import ./proofs/building { carried, conducts_at_most, is_fed_at_most }
+import ./proofs/currents as kirchhoff {
+  across, crossing, holds_its_links, lacks_only_links, link_currents, surplus,
+}
+import ./proofs/elimination { Nodes, fed, is_cut_off, is_fed_fairly, is_network }
+import ./proofs/groups as grouping {
+  Groups, are_right_voltages, follow_links, resisted, splits_no_group, spread,
+}
+import ./proofs/stage { Limits }
 
 // Every resistance divides this, which makes every conductance a whole number.
 const common_kilohms = 6
 
+// These are for the proof that nothing overflows. A scale is a determinant of four nodes' rows.
+const max_conductance = (max_branches + 1) * common_kilohms
+const max_scale = common_kilohms * max_conductance.pow(4)
+const max_volts = node_count * max_conductance.pow(2) * max_scale
+const max_current = battery_volts * max_scale
+const max_surplus = (max_branches + 1) * max_current
+
 // The circuit's own branches come first, so a flow's first currents are theirs.
 pub fn network_of(circuit: Circuit, hookup: Hookup) -> Network {
+  claim never panics
+
+  proof pigeonhole_in_range(circuit.branches, branch => Int(branch.place), 0, 10)
   Network { branches: circuit.branches + hookup.leads(), red: hookup.red, black: hookup.black }
 }
 
@@ -68,6 +89,10 @@ fn links_for(branches: [Branch], guess: Int) -> List<Bool> {
 }
 
 fn flow_with(network: Network, is_link: [Bool]) -> Flow {
+  proved require is_link.size == network.branches.size
+  claim never panics
+  claim follows_guess(network, is_link, result), result.is_modest()
+
   Solution { scale, volts } = voltages(network, is_link)
   across_clips = volts[Int(network.red)] - volts[Int(network.black)]
   meter = (battery_volts * scale - across_clips) / battery_kilohms
@@ -76,33 +101,66 @@ fn flow_with(network: Network, is_link: [Bool]) -> Flow {
   })
 
   var flow = Flow { scale, volts, currents, meter }
+  proof grouping.ohms_law_does_the_rest(network, is_link, flow)
   add_link_currents(edit flow, network, is_link)
   flow
 }
 
 // Nodes that are linked have the same voltage, so each group of them is solved as one node.
 fn voltages(network: Network, is_link: [Bool]) -> Solution {
+  proved require is_link.size == network.branches.size
+  claim never panics
+  claim are_right_voltages(network, is_link, result)
+  claim result.scale <= max_scale, every volts in result.volts { -max_volts <= volts <= max_volts }
+
   groups = linked_groups(network.branches, is_link)
   (red, black) = (groups[Int(network.red)], groups[Int(network.black)])
   var equations = Equations()
   equations.connect(red, black, common_kilohms / battery_kilohms)
   equations.feed(red, black, battery_volts * common_kilohms / battery_kilohms)
-  for branch in network.branches {
+  for done, branch in network.branches {
+    invariant is_network(equations.rows, 1, 0),
+      conducts_at_most(equations.rows, (done + 1) * common_kilohms)
+    invariant every set: Nodes {
+      fed(equations.rows, set) == elimination.out_of(set, red, black, 72)
+    }
+
+    invariant every set: Nodes {
+      if is_cut_off(equations.rows, 0, set) { set[red] == set[black] }
+    }
+
+    invariant every set: Nodes {
+      every trial: [Int; node_count] {
+        if splits_no_group(set, groups) {
+          carried(equations.rows, trial, set) == resisted(set, network, spread(trial, groups), done)
+        }
+      }
+    }
+
     :resistor(kilohms) = branch.part else continue
     (from, to) = (groups[Int(branch.from())], groups[Int(branch.to())])
     equations.connect(from, to, common_kilohms / kilohms)
   }
 
   // The scale is made finer, so that a voltage can be divided exactly by any resistance.
-  solved = equations.solve()
+  prove every set: Nodes { is_fed_fairly(equations.rows, 0, set, max_conductance) }
+  solved =
+    equations.solve(proof_only(Limits { conductance: max_conductance, feed: max_conductance }))
   var volts = [0; node_count]
   for node, group in groups { volts[node] = solved.volts[group] * common_kilohms }
+  prove volts == spread(solved.volts, groups)
   Solution { scale: solved.scale * common_kilohms, volts }
 }
 
-fn linked_groups(branches: [Branch], is_link: [Bool]) -> [Int; node_count] {
+fn linked_groups(branches: [Branch], is_link: [Bool]) -> Groups {
+  proved require is_link.size == branches.size
+  claim never panics
+  claim follow_links(result, branches, is_link, branches.size)
+
   var groups = [0, 1, 2, 3, 4]
   for index, branch in branches {
+    invariant follow_links(groups, branches, is_link, index)
+
     if not is_link[index] { continue }
     (from, to) = (groups[Int(branch.from())], groups[Int(branch.to())])
     for edit group in groups {
@@ -116,10 +174,68 @@ fn linked_groups(branches: [Branch], is_link: [Bool]) -> [Int; node_count] {
 // The links carry whatever the resistors don't. Voltages can't say how they share it, so it's
 // shared as it would be among equal resistors.
 fn add_link_currents(edit flow: Flow, network: Network, is_link: [Bool]) {
+  spec begun = old flow
+  proved require lacks_only_links(network, is_link, begun)
+  proved require begun.scale <= max_scale,
+    every volts in begun.volts { -max_volts <= volts <= max_volts }
+  claim never panics
+  claim follows_guess(network, is_link, flow), flow.is_modest()
+
+  proof kirchhoff.currents_are_small(network, is_link, flow)
+  proof if not is_link.has(true) { kirchhoff.sets_balance_each_node(network, flow) }
   if not is_link.has(true) { return }
+  shares = share_among_links(flow, network, is_link)
+  spec added = link_currents(network.branches, is_link, shares.volts)
+  flow.scale *= shares.scale
+  flow.meter *= shares.scale
+  for edit volts in flow.volts { volts *= shares.scale }
+  for index, branch in network.branches {
+    invariant flow.currents.size == added.size
+    invariant every i in 0..index {
+      flow.currents[i] == shares.scale * begun.currents[i] + added[i]
+    }
+
+    invariant every i in index..added.size { flow.currents[i] == begun.currents[i] }
+
+    flow.currents[index] *= shares.scale
+    if is_link[index] { flow.currents[index] = drop_across(branch, shares.volts) }
+  }
+
+  proof kirchhoff.links_balance_each_node(network, flow, shares.scale, begun, added)
+  proof kirchhoff.parts_still_follow(network.branches, is_link, flow, shares.scale, begun, added)
+}
+
+fn share_among_links(flow: Flow, network: Network, is_link: [Bool]) -> Solution {
+  spec branches = network.branches
+  proved require lacks_only_links(network, is_link, flow), flow.scale <= max_scale
+  claim never panics
+  claim 0 < result.scale <= 1 << 15, every volts in result.volts { -(1 << 56) <= volts <= 1 << 56 }
+  claim every set: Nodes {
+    crossing(set, branches, link_currents(branches, is_link, result.volts), branches.size)
+      == result.scale * surplus(set, network, flow, branches.size)
+  }
+
+  proof kirchhoff.currents_are_small(network, is_link, flow)
   var equations = Equations()
   equations.feed(Int(network.red), Int(network.black), flow.meter)
   for index, branch in network.branches {
+    invariant is_network(equations.rows, 1, 0), conducts_at_most(equations.rows, index)
+    invariant is_fed_at_most(equations.rows, (index + 1) * max_current)
+    invariant every set: Nodes {
+      fed(equations.rows, set) == surplus(set, network, flow, index)
+    }
+
+    invariant every set: Nodes {
+      if is_cut_off(equations.rows, 0, set) { holds_its_links(set, branches, is_link, index) }
+    }
+
+    invariant every set: Nodes {
+      every trial: [Int; node_count] {
+        carried(equations.rows, trial, set)
+          == crossing(set, branches, link_currents(branches, is_link, trial), index)
+      }
+    }
+
     (from, to) = (Int(branch.from()), Int(branch.to()))
     if is_link[index] {
       equations.connect(from, to, 1)
@@ -128,12 +244,9 @@ fn add_link_currents(edit flow: Flow, network: Network, is_link: [Bool]) {
     }
   }
 
-  shares = equations.solve()
-  flow.scale *= shares.scale
-  flow.meter *= shares.scale
-  for edit volts in flow.volts { volts *= shares.scale }
-  for index, branch in network.branches {
-    flow.currents[index] *= shares.scale
-    if is_link[index] { flow.currents[index] = drop_across(branch, shares.volts) }
+  prove every set: Nodes { is_fed_fairly(equations.rows, 0, set, max_surplus) } by {
+    kirchhoff.crossing_is_bounded(set, branches, flow.currents, branches.size, max_current)
   }
+
+  equations.solve(proof_only(Limits { conductance: max_branches, feed: max_surplus }))
 }

@@ -39,6 +39,13 @@ pub spec fn nodes_from(first: Int) -> Nodes {
   [first <= 0, first <= 1, first <= 2, first <= 3, first <= 4]
 }
 
+// How much a current from one node to another takes out of a set.
+pub spec fn out_of(set: Nodes, from: Int, to: Int, current: Int) -> Int {
+  require 0 <= from < node_count, 0 <= to < node_count
+
+  (if set[from] { current } else { 0 }) - (if set[to] { current } else { 0 })
+}
+
 // The current that's fed into a set of nodes.
 pub spec fn fed(rows: Rows, set: Nodes) -> Int { total(column_of(rows, node_count), set) }
 

@@ -121,14 +121,7 @@ pub proof fn product_is_bounded(x: Int, most_x: Int, y: Int, most_y: Int) {
 
 spec fn fits(number: Int) -> Bool { -Int.max_value() <= number <= Int.max_value() }
 
-pub proof fn products_fit(
-  rows: Rows,
-  scale: Int,
-  node: Int,
-  limits: Limits,
-  row: Int,
-  column: Int,
-) {
+proof fn products_fit(rows: Rows, scale: Int, node: Int, limits: Limits, row: Int, column: Int) {
   require 0 <= node < node_count, is_network(rows, scale, node), is_small(rows, scale, node, limits)
   require rows[node][node] != 0, 0 <= row < node_count, node < column <= node_count
   claim fits(rows[node][node] * rows[row][column]), fits(rows[row][node] * rows[node][column])
@@ -159,7 +152,7 @@ proof fn entry_is_small(rows: Rows, scale: Int, node: Int, limits: Limits, row: 
   mul_monotonic(limits.conductance, limits.feed, scale)
 }
 
-pub proof fn pivot_is_positive(rows: Rows, scale: Int, node: Int) {
+proof fn pivot_is_positive(rows: Rows, scale: Int, node: Int) {
   require 0 <= node < node_count, is_network(rows, scale, node), rows[node][node] != 0
   claim rows[node][node] > 0, node <= 3
 
@@ -256,7 +249,7 @@ spec fn next_column(given: Rows, basis: Matrix, node: Int, column: Int) -> Vecto
   basis.with_column(node, column_of(given, node)).solution(column_of(given, column))
 }
 
-pub proof fn division_is_exact(
+proof fn division_is_exact(
   given: Rows,
   basis: Matrix,
   rows: Rows,
@@ -278,6 +271,52 @@ pub proof fn division_is_exact(
     column_of(rows, column),
   )
   prove crossed(rows, node, row, column) == scale * next_column(given, basis, node, column).at(row)
+}
+
+// No product overflows, and no division leaves a remainder.
+pub spec fn can_step(rows: Rows, scale: Int, node: Int) -> Bool {
+  require 0 <= node < node_count
+
+  scale > 0
+    and rows[node][node] > 0
+    and (every row in 0..node_count {
+      every column in node + 1..=node_count {
+        top = crossed(rows, node, row, column)
+        fits(rows[node][node] * rows[row][column])
+          and fits(rows[row][node] * rows[node][column])
+          and fits(top)
+          and scale * (top / scale) == top
+      }
+    })
+}
+
+pub proof fn step_is_safe(
+  given: Rows,
+  basis: Matrix,
+  rows: Rows,
+  scale: Int,
+  node: Int,
+  limits: Limits,
+) {
+  require 0 <= node < node_count, is_network(rows, scale, node), is_small(rows, scale, node, limits)
+  require is_exact(given, basis, rows, scale, node), rows[node][node] != 0
+  claim can_step(rows, scale, node)
+
+  pivot_is_positive(rows, scale, node)
+  prove every row in 0..node_count {
+    every column in node + 1..=node_count {
+      top = crossed(rows, node, row, column)
+      fits(rows[node][node] * rows[row][column])
+        and fits(rows[row][node] * rows[node][column])
+        and fits(top)
+        and scale * (top / scale) == top
+    }
+  } by {
+    products_fit(rows, scale, node, limits, row, column)
+    if row != node {
+      division_is_exact(given, basis, rows, scale, node, row, column)
+    }
+  }
 }
 
 pub proof fn step_stays_exact(
