@@ -45,11 +45,12 @@ It's written in Stet, whose pages are experimental. It has been tried only in Ch
 
 ## What's proved
 
-These hold for every circuit and every hookup, whenever the solver returns an answer.
+These hold for every circuit and every hookup.
 
+- The solver always finds an answer, for any drawing of up to ten parts with both spare leads on.
+  One of its guesses about the diodes is right, no division rounds, and no number overflows.
 - The laws of the parts, with Kirchhoff's, allow only one meter reading, and that's exactly the
-  fraction that's computed. The solver's own working isn't proved. Its answer is checked against
-  the laws on every call, by a check that's proved to match them.
+  fraction that's computed.
 - A reading is always from 0 to 12 mA, so a short is harmless.
 - A drawing is accepted just when every hookup gives the same reading for it as for the tin, and
   the hookup that's chosen for a wrong one gives two different readings. A fraction is always in its
@@ -74,7 +75,7 @@ These hold for every circuit and every hookup, whenever the solver returns an an
 
 ## What's only tested
 
-- That the solver always finds an answer. It's also compared with readings worked out by hand, and
+- That the laws are written down rightly. Readings are compared with some worked out by hand, and
   with a separate floating-point simulation of nearly ideal parts.
 - Par and the hints, by playing out every circuit that each tin's list allows.
 - That batches never run out, and that each keeps to its list and has no part that can't be detected.

@@ -4,6 +4,7 @@ import ./circuit { Circuit }
 import ./fraction { Fraction }
 import ./hookup { useful_hookups }
 import ./judge { judge }
+import ./laws
 import ./solver { reading }
 
 pub const family_count = 10
@@ -11,6 +12,8 @@ pub const family_count = 10
 pub type Family = Int where 0 <= it < family_count
 
 pub fn family_of(circuit: Circuit) -> Family {
+  claim never panics
+
   checksum(readings_of(circuit)).floor_mod(family_count)
 }
 
@@ -19,7 +22,6 @@ fn readings_of(circuit: Circuit) -> List<Fraction> {
 }
 
 pub proof fn alike_circuits_share_a_family(a: Circuit, b: Circuit) {
-  require judge(a, b) returns _, family_of(a) returns _, family_of(b) returns _
   claim if judge(a, b) == :accepted { family_of(a) == family_of(b) }
 
   prove if judge(a, b) == :accepted { readings_of(a) == readings_of(b) }
@@ -28,6 +30,8 @@ pub proof fn alike_circuits_share_a_family(a: Circuit, b: Circuit) {
 // Every tin needs a circuit in every family, and most multipliers leave Peppermints without one. A
 // test checks that. Changing these numbers changes everyone's batches.
 fn checksum(readings: [Fraction]) -> Int {
+  proved require every it in readings { 0 <= it.top <= laws.modest and it.bottom <= laws.modest }
+
   var sum = 0
   for milliamps in readings {
     sum = (sum * 31 + milliamps.top + milliamps.bottom) % 1_000_003

@@ -7,6 +7,7 @@ pub type Fraction { pub readonly top: Int, pub readonly bottom: Int }
 pub fn Fraction.new(top: Int, bottom: Int) -> Fraction {
   require bottom > 0, top > Int.min_value()
   claim result.top * bottom == top * result.bottom
+  claim result.top.abs() <= top.abs(), result.bottom <= bottom
 
   divisor = top.gcd(bottom)
   proof leaves_no_divisor(top, bottom, top / divisor, bottom / divisor)

@@ -22,6 +22,7 @@ pub fn judge(contents: Circuit, drawing: Circuit) -> Verdict {
 
   // Nobody who draws just what's in the tin is told that they're wrong.
   claim if identical(drawing, contents) { result == :accepted }
+  claim never panics
 
   match first_difference(contents, drawing, every_hookup()) {
     some(hookup) => :exposed(hookup)

@@ -18,13 +18,14 @@ pub data Network { branches: List<Branch>, red: Node, black: Node }
 // which all have `scale` as their denominator.
 pub data Flow { scale: Int, volts: [Int; node_count], currents: List<Int>, meter: Int }
 
-// Its numbers are small enough to be checked with no risk of overflow.
+// Numbers up to this can be checked with no risk of overflow.
+pub const modest = 1 << 58
+
 pub spec fn Flow.is_modest(self) -> Bool {
-  most = 1 << 58
-  @scale <= most
-    and -most <= @meter <= most
-    and (every volts in @volts { -most <= volts <= most })
-    and (every current in @currents { -most <= current <= most })
+  @scale <= modest
+    and -modest <= @meter <= modest
+    and (every volts in @volts { -modest <= volts <= modest })
+    and (every current in @currents { -modest <= current <= modest })
 }
 
 pub fn drop_across(branch: Branch, volts: [Int; node_count]) -> Int {
@@ -44,18 +45,27 @@ fn taken_from(node: Node, from: Node, to: Node, current: Int) -> Int {
   (if node == from { current } else { 0 }) - (if node == to { current } else { 0 })
 }
 
-// The current that leaves a node by the first `count` branches.
-fn outflow(node: Node, branches: [Branch], currents: [Int], count: Size) -> Int {
-  require count <= branches.size, count <= currents.size
-  claim result == physics.leaving(node, branches, currents, count)
+// The current that leaves a node by the branches.
+fn outflow(node: Node, branches: [Branch], currents: [Int]) -> Int {
+  proved require branches.size == currents.size <= max_branches
+  proved require every current in currents { -modest <= current <= modest }
+  claim never panics
+  claim result == physics.leaving(node, branches, currents, branches.size)
 
-  if count == 0 { return 0 }
-  last = branches[count - 1]
-  outflow(node, branches, currents, count - 1)
-    + taken_from(node, last.from(), last.to(), currents[count - 1])
+  var sum = 0
+  for index, branch in branches {
+    invariant sum == physics.leaving(node, branches, currents, index)
+    invariant -index * modest <= sum <= index * modest
+
+    sum += taken_from(node, branch.from(), branch.to(), currents[index])
+  }
+
+  sum
 }
 
 pub fn is_lawful(network: Network, flow: Flow) -> Bool {
+  proved require flow.is_modest()
+  claim never panics
   claim result == physics.obeys_laws(network, flow)
 
   flow.scale > 0
@@ -81,6 +91,8 @@ fn parts_allow(branches: [Branch], flow: Flow) -> Bool {
 
 // Kirchhoff's law: what the battery brings to a node, the branches carry away.
 fn is_balanced(network: Network, flow: Flow, node: Node) -> Bool {
+  proved require flow.is_modest(), flow.currents.size == network.branches.size
+
   supplied = taken_from(node, network.red, network.black, flow.meter)
-  outflow(node, network.branches, flow.currents, network.branches.size) == supplied
+  outflow(node, network.branches, flow.currents) == supplied
 }

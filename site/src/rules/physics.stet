@@ -81,15 +81,25 @@ pub proof fn the_laws_allow_one_reading(network: Network, x: Flow, y: Flow) {
   require obeys_laws(network, x), obeys_laws(network, y)
   claim x.meter * y.scale == y.meter * x.scale
 
-  tellegen(network, x, x)
-  tellegen(network, x, y)
-  tellegen(network, y, x)
-  tellegen(network, y, y)
-  branches_absorb(network, x, y, y.scale, x.scale, network.branches.size)
+  one_battery_powers_both(network, x, y)
+  lawful_flows_read_alike(network.branches, x, y)
+}
 
-  // In the difference of the flows the 12 V cancels out, and leaves nothing to supply any power.
-  gap = y.scale * x.meter - x.scale * y.meter
-  prove gap * gap <= 0
+// In x a diode is a gap, and in y it's a wire. They can't both be wrong about it.
+pub proof fn a_diode_has_a_right_state(network: Network, x: Flow, y: Flow, diode: Size) {
+  spec branches = network.branches
+
+  require is_balanced(network, x), is_balanced(network, y), diode < branches.size
+  require every i in 0..branches.size { i == diode or absorbed(branches, x, y, i) >= 0 }
+  require x.currents[diode] == 0, drop(branches[diode], y) == 0
+
+  claim drop(branches[diode], x) <= 0 or y.currents[diode] >= 0
+
+  if drop(branches[diode], x) > 0 and y.currents[diode] < 0 {
+    prove absorbed(branches, x, y, diode) > 0
+    one_battery_powers_both(network, x, y)
+    the_difference_has_no_power(branches, x, y)
+  }
 }
 
 // Whatever is hooked up, the meter shows from 0 to 12 mA.
@@ -99,7 +109,7 @@ pub proof fn shorts_are_harmless(network: Network, flow: Flow) {
 
   // The clips bring (12 − meter) × meter, and the branches can only take power in.
   tellegen(network, flow, flow)
-  branches_absorb(network, flow, flow, 1, 0, network.branches.size)
+  prove every count in 0..=network.branches.size { power(network.branches, flow, flow, count) >= 0 }
 }
 
 // The power that the first `count` branches would take, with x's voltages and y's currents.
@@ -112,8 +122,8 @@ spec fn power(branches: [Branch], x: Flow, y: Flow, count: Size) -> Int {
 }
 
 // Tellegen's theorem: the branches take just the power that the clips bring.
-proof fn tellegen(network: Network, x: Flow, y: Flow) {
-  require obeys_laws(network, y)
+pub proof fn tellegen(network: Network, x: Flow, y: Flow) {
+  require is_balanced(network, y)
 
   spec across_clips = x.volts[Int(network.red)] - x.volts[Int(network.black)]
   claim power(network.branches, x, y, network.branches.size) == across_clips * y.meter
@@ -146,28 +156,107 @@ proof fn branch_by_nodes(from: Node, to: Node, x: Flow, current: Int) {
       + x.volts[4] * share(:tag, from, to, current)
 }
 
-// The branches give out no power in the flow p·x − q·y. That product is multiplied out here.
-proof fn branches_absorb(network: Network, x: Flow, y: Flow, p: Int, q: Int, count: Size) {
-  require obeys_laws(network, x), obeys_laws(network, y)
-  require p >= 0, q >= 0, count <= network.branches.size
+// With either flow's voltages and either's currents, the branches take what the battery gives.
+pub spec fn have_one_battery(branches: [Branch], x: Flow, y: Flow) -> Bool {
+  is_powered(branches, x, x)
+    and is_powered(branches, x, y)
+    and is_powered(branches, y, x)
+    and is_powered(branches, y, y)
+}
 
-  spec branches = network.branches
-  claim p * p * power(branches, x, x, count) + q * q * power(branches, y, y, count)
-    >= p * q * (power(branches, x, y, count) + power(branches, y, x, count))
+pub spec fn is_powered(branches: [Branch], x: Flow, y: Flow) -> Bool {
+  y.scale > 0
+    and branches.size <= y.currents.size
+    and power(branches, x, y, branches.size) == (12 * x.scale - x.meter) * y.meter
+}
+
+proof fn one_battery_powers_both(network: Network, x: Flow, y: Flow) {
+  require is_balanced(network, x), is_balanced(network, y)
+  claim have_one_battery(network.branches, x, y)
+
+  tellegen(network, x, x)
+  tellegen(network, x, y)
+  tellegen(network, y, x)
+  tellegen(network, y, y)
+}
+
+// The power that one branch takes in the difference of two flows, once they're on the same scale.
+pub spec fn absorbed(branches: [Branch], x: Flow, y: Flow, i: Size) -> Int {
+  require i < branches.size, i < x.currents.size, i < y.currents.size
+
+  (y.scale * drop(branches[i], x) - x.scale * drop(branches[i], y))
+    * (y.scale * x.currents[i] - x.scale * y.currents[i])
+}
+
+pub proof fn lawful_flows_read_alike(branches: [Branch], x: Flow, y: Flow) {
+  require have_one_battery(branches, x, y)
+  require parts_obey(branches, x, branches.size), parts_obey(branches, y, branches.size)
+  claim x.meter * y.scale == y.meter * x.scale
+
+  prove every i in 0..branches.size { absorbed(branches, x, y, i) >= 0 } by {
+    lawful_part_absorbs(branches, x, y, i)
+  }
+
+  the_difference_has_no_power(branches, x, y)
+}
+
+proof fn the_difference_has_no_power(branches: [Branch], x: Flow, y: Flow) {
+  require have_one_battery(branches, x, y)
+  require every i in 0..branches.size { absorbed(branches, x, y, i) >= 0 }
+  claim x.meter * y.scale == y.meter * x.scale
+  claim every i in 0..branches.size { absorbed(branches, x, y, i) == 0 }
+
+  branches_absorb(branches, x, y, branches.size)
+
+  // In the difference of the flows the 12 V cancels out, and leaves nothing to supply any power.
+  gap = y.scale * x.meter - x.scale * y.meter
+  prove all_absorbed(branches, x, y, branches.size) == -gap * gap
+  prove gap * gap == 0
+}
+
+// The sum of `absorbed` over the first `count` branches, multiplied out.
+spec fn all_absorbed(branches: [Branch], x: Flow, y: Flow, count: Size) -> Int {
+  require count <= branches.size, count <= x.currents.size, count <= y.currents.size
+
+  (p, q) = (y.scale, x.scale)
+  p * p * power(branches, x, x, count)
+    + q * q * power(branches, y, y, count)
+    - p * q * (power(branches, x, y, count) + power(branches, y, x, count))
+}
+
+proof fn branches_absorb(branches: [Branch], x: Flow, y: Flow, count: Size) {
+  require count <= branches.size, count <= x.currents.size, count <= y.currents.size
+  require every i in 0..count { absorbed(branches, x, y, i) >= 0 }
+
+  spec whole = all_absorbed(branches, x, y, count)
+  claim whole >= 0, every i in 0..count { absorbed(branches, x, y, i) <= whole }
 
   if count > 0 {
     last = count - 1
-    branch = network.branches[last]
-    (u, v) = (drop(branch, x), drop(branch, y))
-    part_absorbs(branch.part, u, x.currents[last], v, y.currents[last], p, q)
-    branches_absorb(network, x, y, p, q, last)
+    prove whole == all_absorbed(branches, x, y, last) + absorbed(branches, x, y, last)
+    branches_absorb(branches, x, y, last)
   }
 }
 
-// The same for one part, which allows the current i at u volts, and j at v volts.
-proof fn part_absorbs(part: Part, u: Int, i: Int, v: Int, j: Int, p: Int, q: Int) {
-  require part_obeys(part, u, i), part_obeys(part, v, j), p >= 0, q >= 0
-  claim p * p * (u * i) + q * q * (v * j) >= p * q * (u * j + v * i)
+// A part gives out no power in the difference of two flows that it allows.
+pub proof fn lawful_part_absorbs(branches: [Branch], x: Flow, y: Flow, i: Size) {
+  require i < branches.size, i < x.currents.size, i < y.currents.size, x.scale > 0, y.scale > 0
+  require part_obeys(branches[i].part, drop(branches[i], x), x.currents[i])
+  require part_obeys(branches[i].part, drop(branches[i], y), y.currents[i])
+  claim absorbed(branches, x, y, i) >= 0
 
-  if part is :resistor(kilohms) { prove (p * i - q * j) * (p * i - q * j) >= 0 }
+  if branches[i].part != :diode {
+    guessed_part_absorbs(branches, x, y, i, branches[i].part == :wire)
+  }
+}
+
+// Nor does one that's a wire in both, or a gap in both.
+pub proof fn guessed_part_absorbs(branches: [Branch], x: Flow, y: Flow, i: Size, is_link: Bool) {
+  require i < branches.size, i < x.currents.size, i < y.currents.size
+  require part_follows(branches[i].part, is_link, drop(branches[i], x), x.currents[i])
+  require part_follows(branches[i].part, is_link, drop(branches[i], y), y.currents[i])
+  claim absorbed(branches, x, y, i) >= 0
+
+  current = y.scale * x.currents[i] - x.scale * y.currents[i]
+  prove current * current >= 0
 }

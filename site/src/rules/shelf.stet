@@ -69,13 +69,11 @@ fn Tin.family(self, batch: Int) -> Family {
 pub proof fn recent_answers_are_wrong(tin: Tin, earlier: Int, batch: Int) {
   require 1 <= earlier < batch <= earlier + 9
 
-  // That a batch is always found, and that the solver can always read it, are only tested.
+  // That a batch is always found is only tested.
   require tin.contents(batch) returns _, tin.contents(earlier) returns _
 
   spec contents = tin.contents(batch)
   spec seen = tin.contents(earlier)
-
-  require judge(contents, seen) returns _, family_of(contents) returns _, family_of(seen) returns _
 
   claim judge(contents, seen) != :accepted
 

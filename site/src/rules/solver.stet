@@ -18,6 +18,8 @@ import ./proofs/groups as grouping {
 }
 import ./proofs/stage { Limits }
 
+part proofs/guesses
+
 // Every resistance divides this, which makes every conductance a whole number.
 const common_kilohms = 6
 
@@ -45,6 +47,11 @@ pub fn reading(circuit: Circuit, hookup: Hookup) -> Fraction {
   }
 
   claim 0 <= result.top <= 12 * result.bottom
+  claim result.top <= laws.modest, result.bottom <= laws.modest
+
+  // Every circuit has a reading for every hookup.
+  claim never panics
+  claim terminates
 
   network = network_of(circuit, hookup)
   flow = solve(network)
@@ -65,10 +72,19 @@ pub fn apparent_kilohms(milliamps: Fraction) -> Fraction? {
 }
 
 pub fn solve(network: Network) -> Flow {
-  claim obeys_laws(network, result)
+  claim obeys_laws(network, result), result.is_modest()
+  claim never panics
+  claim terminates
+
+  spec right = right_guess(network, network.branches.size, 0)
+  prove obeys_laws(network, flow_with(network, links_for(network.branches, right))) by {
+    unfold flow_for(network, right)
+  }
 
   diode_count = network.branches.count(branch => branch.part == :diode)
   for guess in 0..1 << diode_count {
+    invariant guess <= right
+
     flow = flow_with(network, links_for(network.branches, guess))
     if is_lawful(network, flow) { return flow }
   }
@@ -79,8 +95,15 @@ pub fn solve(network: Network) -> Flow {
 // Says which branches are links, which have no resistance: the wires, and each diode whose bit is
 // set in the guess.
 fn links_for(branches: [Branch], guess: Int) -> List<Bool> {
+  proved require branches.size <= max_branches
+  claim never panics
+  claim result.size == branches.size
+  claim every i in 0..branches.size { result[i] == is_link_in(branches, guess, i) }
+
   var is_link = List<Bool>(), bits = guess
-  for branch in branches {
+  for done, branch in branches {
+    invariant is_link.size == done, bits == bits_left(branches, guess, done)
+
     is_link.push(branch.part == :wire or (branch.part == :diode and bits % 2 == 1))
     if branch.part == :diode { bits /= 2 }
   }
