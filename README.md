@@ -59,7 +59,9 @@ These hold for every circuit and every hookup.
   circuits to begin with is only tested.
 - While the lid is on, the meter answers only for a hookup that's like one that has been counted.
 - Two hookups count as alike just when they make the same connections, and one counts as a short
-  just when the spare leads join its clips. Every other hookup is like one of the useful ones.
+  just when the spare leads join its clips. Alike hookups read alike, so a free repeat shows
+  nothing new, and a short always reads 12 mA. Circuits that agree on the 62 useful hookups agree on
+  them all.
 - The notebook has the tin's own reading for each hookup that was counted, in order, and an opened
   tin gives up just what it holds.
 - Measuring, drawing, taking a hint and prying never change what's in the tin, its batch, or the

@@ -3,8 +3,9 @@ import json { Json }
 import ./circuit { Circuit }
 import ./deduction { Measurement, explains }
 import ./fraction { Fraction }
-import ./hookup { Hookup }
+import ./hookup { Hookup, are_alike }
 import ./judge { Verdict, judge }
+import ./proofs/alike { alike_hookups_read_alike }
 import ./solver { reading }
 
 pub type Attempt {
@@ -49,6 +50,17 @@ pub fn Attempt.measure(edit self, hookup: Hookup) {
 pub fn Attempt.meter(self, hookup: Hookup) -> Fraction? {
   claim (result is not none) == (@is_open or @has_tried(hookup))
   claim if result is some(shown) { shown == reading(@contents, hookup) }
+
+  // A free repeat shows only what a reading that was counted has shown.
+  claim if not @is_open and result is some(shown) {
+    any counted in @tried {
+      are_alike(counted, hookup) and shown == reading(@contents, counted)
+    }
+  }
+
+  proof if @tried.first_where(it => are_alike(it, hookup)) is some(counted) {
+    alike_hookups_read_alike(@contents, counted, hookup)
+  }
 
   if @is_open or @has_tried(hookup) { reading(@contents, hookup) } else { none }
 }

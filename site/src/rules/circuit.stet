@@ -66,6 +66,12 @@ pub type Circuit { pub readonly branches: List<Branch> }
     every earlier in 0..later { @branches[earlier].place != @branches[later].place }
   }
 
+pub proof fn has_at_most_ten_parts(circuit: Circuit) {
+  claim circuit.branches.size <= 10
+
+  pigeonhole_in_range(circuit.branches, branch => Int(branch.place), 0, 10)
+}
+
 pub fn Circuit.new() -> Circuit { Circuit { branches: [] } }
 
 pub fn Circuit.at(self, place: Place) -> Branch? {

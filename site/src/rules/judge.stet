@@ -6,6 +6,11 @@ import ./solver { reading }
 
 pub type Verdict = accepted | exposed(Hookup)
 
+// No hookup can tell them apart.
+pub spec fn behave_alike(a: Circuit, b: Circuit) -> Bool {
+  every hookup: Hookup { reading(a, hookup) == reading(b, hookup) }
+}
+
 pub fn judge(contents: Circuit, drawing: Circuit) -> Verdict {
   claim (result == :accepted)
     == (every hookup: Hookup { reading(drawing, hookup) == reading(contents, hookup) })

@@ -113,7 +113,7 @@ pub proof fn shorts_are_harmless(network: Network, flow: Flow) {
 }
 
 // The power that the first `count` branches would take, with x's voltages and y's currents.
-spec fn power(branches: [Branch], x: Flow, y: Flow, count: Size) -> Int {
+pub spec fn power(branches: [Branch], x: Flow, y: Flow, count: Size) -> Int {
   require count <= branches.size, count <= y.currents.size
 
   if count == 0 { return 0 }

@@ -1,6 +1,6 @@
 // Finds what flows in a circuit. It guesses which diodes conduct, works out what would follow, and
 // lets the laws decide whether the guess was right.
-import ./circuit { Branch, Circuit, node_count }
+import ./circuit { Branch, Circuit, has_at_most_ten_parts, node_count }
 import ./fraction { Fraction }
 import ./hookup { Hookup }
 import ./laws {
@@ -32,9 +32,11 @@ const max_surplus = (max_branches + 1) * max_current
 
 // The circuit's own branches come first, so a flow's first currents are theirs.
 pub fn network_of(circuit: Circuit, hookup: Hookup) -> Network {
+  claim result.branches == circuit.branches + hookup.leads()
+  claim result.red == hookup.red, result.black == hookup.black
   claim never panics
 
-  proof pigeonhole_in_range(circuit.branches, branch => Int(branch.place), 0, 10)
+  proof has_at_most_ten_parts(circuit)
   Network { branches: circuit.branches + hookup.leads(), red: hookup.red, black: hookup.black }
 }
 
