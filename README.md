@@ -55,8 +55,10 @@ These hold for every circuit and every hookup.
 - A drawing is accepted just when every hookup gives the same reading for it as for the tin, and
   the hookup that's chosen for a wrong one gives two different readings. A fraction is always in its
   lowest terms, and two are equal just when their values are.
-- The count of circuits that still fit keeps just those that explain every reading. Listing the
-  circuits to begin with is only tested.
+- The count of circuits that still fit keeps just those that explain every reading. "You have
+  all the readings that you need" comes, and the hints stop, just when those all behave alike. Any
+  listed circuit that explains the readings is then accepted. Listing the circuits to begin with is
+  only tested, against a plain listing for each of the twelve tins.
 - While the lid is on, the meter answers only for a hookup that's like one that has been counted.
 - Two hookups count as alike just when they make the same connections, and one counts as a short
   just when the spare leads join its clips. Alike hookups read alike, so a free repeat shows
@@ -81,7 +83,7 @@ These hold for every circuit and every hookup.
   with a separate floating-point simulation of nearly ideal parts.
 - Par and the hints, by playing out every circuit that each tin's list allows.
 - That batches never run out, and that each keeps to its list and has no part that can't be detected.
-- The notice that you have enough readings, and saving.
+- Saving.
 - All that the page shows and does, including dragging, touch, the keys, two tabs and a phone's width.
 
 The answer is in the browser's storage, so the lid only stops those who want it to.

@@ -2,7 +2,8 @@
 import ./circuit { Circuit }
 import ./fraction { Fraction }
 import ./hookup { Hookup, useful_hookups }
-import ./judge { first_difference }
+import ./judge { behave_alike, first_difference, judge }
+import ./proofs/alike { useful_hookups_stand_for_all }
 import ./solver { reading }
 
 pub data Measurement { hookup: Hookup, milliamps: Fraction }
@@ -14,6 +15,14 @@ pub fn explains(circuit: Circuit, measurement: Measurement) -> Bool {
 // The suspects explain every measurement. `counts` says how many were left after each.
 pub data Deduction { suspects: List<Circuit>, counts: List<Int> }
 
+spec fn fitting(circuits: [Circuit], measurements: [Measurement]) -> [Circuit] {
+  circuits.filter(circuit => explains_all(circuit, measurements))
+}
+
+spec fn explains_all(circuit: Circuit, measurements: [Measurement]) -> Bool {
+  every taken in measurements { explains(circuit, taken) }
+}
+
 pub fn deduce(take circuits: List<Circuit>, measurements: [Measurement]) -> Deduction {
   claim result.counts.size == measurements.size
   claim every circuit: Circuit {
@@ -21,8 +30,14 @@ pub fn deduce(take circuits: List<Circuit>, measurements: [Measurement]) -> Dedu
       == (circuits.has(circuit) and (every taken in measurements { explains(circuit, taken) }))
   }
 
+  claim result.suspects == fitting(circuits, measurements)
+  claim every i, count in result.counts { count == fitting(circuits, measurements[..=i]).size }
+
   var suspects = circuits, counts = List<Int>()
-  for measurement in measurements {
+  for done, measurement in measurements {
+    invariant suspects == fitting(old circuits, measurements[..done])
+
+    proof one_more_fits(old circuits, measurements, done)
     suspects.retain(suspect => explains(suspect, measurement))
     counts.push(suspects.size)
   }
@@ -30,12 +45,50 @@ pub fn deduce(take circuits: List<Circuit>, measurements: [Measurement]) -> Dedu
   Deduction { suspects, counts }
 }
 
+proof fn one_more_fits(circuits: [Circuit], measurements: [Measurement], done: Size) {
+  require done < measurements.size
+  claim fitting(circuits, measurements[..=done])
+    == fitting(circuits, measurements[..done]).filter(it => explains(it, measurements[done]))
+
+  if circuits.size > 0 {
+    one_more_fits(circuits[..circuits.size - 1], measurements, done)
+  }
+}
+
 // Whether the suspects all behave alike, so that there's nothing more to measure.
-pub fn is_settled(suspects: [Circuit]) -> Bool { disagreement(suspects) is none }
+pub fn is_settled(suspects: [Circuit]) -> Bool {
+  claim result == all_behave_alike(suspects)
+
+  disagreement(suspects) is none
+}
+
+spec fn all_behave_alike(suspects: [Circuit]) -> Bool {
+  every a in suspects {
+    every b in suspects { behave_alike(a, b) }
+  }
+}
+
+// Nobody who's told that they have enough readings, and draws a listed circuit that explains them,
+// is judged wrong. The list need only have circuits that behave like the tin and the drawing.
+pub proof fn enough_is_enough(
+  listed: List<Circuit>,
+  notebook: [Measurement],
+  contents: Circuit,
+  drawing: Circuit,
+) {
+  require listed.any(it => behave_alike(it, contents)), explains_all(contents, notebook)
+  require listed.any(it => behave_alike(it, drawing)), explains_all(drawing, notebook)
+  claim if deduce(listed, notebook) returns deduced and is_settled(deduced.suspects) {
+    judge(contents, drawing) == :accepted
+  }
+}
 
 fn disagreement(suspects: [Circuit]) -> Hookup? {
+  claim (result is none) == all_behave_alike(suspects)
+
   first = try suspects.first()
   for other in suspects[1..] {
+    proof useful_hookups_stand_for_all(first, other)
     if first_difference(first, other, useful_hookups) is some(hookup) { return hookup }
   }
 
@@ -47,6 +100,8 @@ const sample_size = 150
 
 // The hookup that can be expected to leave the fewest suspects, or none if they're settled.
 pub fn most_telling(suspects: [Circuit]) -> Hookup? {
+  claim (result is none) == all_behave_alike(suspects)
+
   // This one wins a tie, so the answer rules out a suspect even if the sample are all alike.
   fallback = try disagreement(suspects)
   size = min(suspects.size, sample_size)

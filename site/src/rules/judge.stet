@@ -36,6 +36,10 @@ pub fn judge(contents: Circuit, drawing: Circuit) -> Verdict {
 }
 
 pub fn first_difference(a: Circuit, b: Circuit, hookups: [Hookup]) -> Hookup? {
+  claim (result is none) == (every hookup in hookups { reading(a, hookup) == reading(b, hookup) })
+  claim if result is some(hookup) { reading(a, hookup) != reading(b, hookup) }
+  claim never panics
+
   for hookup in hookups {
     if reading(a, hookup) != reading(b, hookup) { return hookup }
   }

@@ -1,3 +1,4 @@
+import ./circuit { Place }
 import ./deduction { most_telling }
 import ./fraction { Fraction }
 import ./solver { reading }
@@ -7,6 +8,36 @@ test "every tin holds what its list says, and no part that can't be detected" {
   tin = Tin.all[each(0..12)]
   contents = tin.contents(each(1, 2, 3))
   expect tin.stock().allows(contents) and has_no_idle_part(contents)
+}
+
+// The notice that you have enough readings is proved for any list. These two check the real ones.
+test "the notebook starts from every circuit that a tin's list allows, once each" {
+  set_time_limit(2m)
+  stock = Tin.all[each(0..12)].stock()
+  (listed, allowed) = (stock.circuits(), plain_circuits(stock))
+  expect listed.size == allowed.size and Set.of(listed) == Set.of(allowed)
+}
+
+test "the first batch of every tin is among the notebook's circuits" {
+  tin = Tin.all[each(0..12)]
+  expect tin.stock().circuits().has(wired(tin.contents(1).branches.sorted_by(it => Int(it.place))))
+}
+
+// Each place in turn is left empty, or given any part that hasn't been used up.
+fn plain_circuits(stock: Stock) -> List<Circuit> {
+  var begun: List<List<Branch>> = [[]]
+  for place in Place.all[..if stock.has_tag { 10 } else { 6 }] {
+    choices = [wire(place), diode(place), reversed_diode(place)][..]
+      + [resistor(place, 1), resistor(place, 2), resistor(place, 3), resistor(place, 6)]
+    for branches in begun.filter(it => it.size < stock.count) {
+      for choice in choices {
+        used = branches.count(it => it.part == choice.part)
+        if used < stock.parts.count(it => it == choice.part) { begun.push(branches + [choice]) }
+      }
+    }
+  }
+
+  begun.filter(it => it.size == stock.count).map(it => wired(it))
 }
 
 // A later batch searches the same circuits in another order, so it finds one too.
