@@ -73,6 +73,8 @@ These hold for every circuit and every hookup.
   next batch, and rises only to the stars just earned. The shelf's total is the sum of the bests.
 - A drawing of what any of the nine batches before held is judged wrong, for every tin and every
   batch. That leaves out a saved tin that an older page filled.
+- After batch 1, a tin holds one of the circuits that its notebook starts from, and taking out any
+  one part changes some reading.
 - Swapping an opened tin gives the next batch, which depends only on the tin and the batch's number.
   It never replaces a sealed tin, or touches the work on another.
 - No circuit has two parts between the same pair.
@@ -82,7 +84,7 @@ These hold for every circuit and every hookup.
 - That the laws are written down rightly. Readings are compared with some worked out by hand, and
   with a separate floating-point simulation of nearly ideal parts.
 - Par and the hints, by playing out every circuit that each tin's list allows.
-- That batches never run out, and that each keeps to its list and has no part that can't be detected.
+- That batches never run out, that each keeps to its list, and that batch 1 has no idle part.
 - Saving.
 - All that the page shows and does, including dragging, touch, the keys, two tabs and a phone's width.
 

@@ -80,6 +80,11 @@ pub fn Circuit.at(self, place: Place) -> Branch? {
 
 // The new branch replaces whatever was in its place.
 pub fn Circuit.adding(take self, branch: Branch) -> Circuit {
+  claim every other: Branch {
+    result.branches.has(other)
+      == (other == branch or (@branches.has(other) and other.place != branch.place))
+  }
+
   var branches = @branches
   match branches.find_where(other => other.place == branch.place) {
     some(index) => branches[index] = branch
@@ -90,6 +95,10 @@ pub fn Circuit.adding(take self, branch: Branch) -> Circuit {
 }
 
 pub fn Circuit.without(self, place: Place) -> Circuit {
+  claim every branch: Branch {
+    result.branches.has(branch) == (@branches.has(branch) and branch.place != place)
+  }
+
   var branches = @branches
   if branches.find_where(branch => branch.place == place) is some(index) {
     _ = branches.remove(index)

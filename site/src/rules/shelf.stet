@@ -3,7 +3,7 @@ import json { Json }
 import ./circuit { Branch, Circuit, Kilohms, Part }
 import ./family { Family, alike_circuits_share_a_family, family_count, family_of }
 import ./judge { judge }
-import ./stock { Stock }
+import ./stock { Stock, shows_every_part }
 import ./wiring { diode, resistor, reversed_diode, wire, wired }
 
 // `enough` readings, if they're well chosen, settle any circuit that the tin's list allows.
@@ -56,6 +56,7 @@ fn parts(resistors: [Kilohms], diodes: Size = 0, wires: Size = 0) -> List<Part> 
 // The first batch of each tin is chosen to teach something, and the rest are random.
 pub fn Tin.contents(self, batch: Int) -> Circuit {
   claim family_of(result) == @family(batch)
+  claim batch == 1 or (@stock().circuits().has(result) and shows_every_part(result))
 
   if batch == 1 { wired(first_batch(self)) } else { @stock().solder(@family(batch), batch) }
 }

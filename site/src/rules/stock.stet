@@ -3,7 +3,8 @@ import random
 import ./circuit { Branch, Circuit, Part, Place, places }
 import ./family { Family, family_of }
 import ./hookup { useful_hookups }
-import ./judge { first_difference }
+import ./judge { behave_alike, first_difference }
+import ./proofs/alike { useful_hookups_stand_for_all }
 
 // A tin holds exactly `count` of the listed parts.
 pub data Stock { parts: List<Part>, count: Int, has_tag: Bool = false }
@@ -50,6 +51,7 @@ fn ways_to_fit(part: Part, place: Place) -> List<Branch> {
 // Picks one of a family's circuits at random, from those in which the meter can detect every part.
 pub fn Stock.solder(self, family: Family, seed: Int) -> Circuit {
   claim family_of(result) == family
+  claim @circuits().has(result), shows_every_part(result)
 
   var circuits = @circuits(), rng = random.new(seed)
   rng.shuffle(edit circuits)
@@ -57,7 +59,21 @@ pub fn Stock.solder(self, family: Family, seed: Int) -> Circuit {
     else panic("every stock on the shelf has such a circuit in every family")
 }
 
+// Whichever part is taken out, some hookup reads differently.
+pub spec fn shows_every_part(circuit: Circuit) -> Bool {
+  every branch in circuit.branches { not behave_alike(circuit, circuit.without(branch.place)) }
+}
+
 pub fn has_no_idle_part(circuit: Circuit) -> Bool {
+  claim result == shows_every_part(circuit)
+
+  prove every place: Place {
+    rest = circuit.without(place)
+    behave_alike(circuit, rest) == (first_difference(circuit, rest, useful_hookups) is none)
+  } by {
+    useful_hookups_stand_for_all(circuit, circuit.without(place))
+  }
+
   circuit.branches.all(branch => {
     first_difference(circuit, circuit.without(branch.place), useful_hookups) is not none
   })
