@@ -11,6 +11,33 @@ test "agreeing to pry one tin never opens another" {
   expect second.texts(css(".lid .title")) == ["Sardines"] and second.count(css(".lid.off")) == 0
 }
 
+test "agreeing to pry one batch never opens the next" {
+  (first, second) = (open_tab("/"), open_tab("/"))
+  first.click("Pry off the lid")
+  pry_and_replace(second, stars: 0)
+  first.click("Pry it off")
+  expect second.is_visible("BATCH 2") and second.count(css(".lid.off")) == 0
+}
+
+test "Undo never carries one tin's drawing to another" {
+  tab = open_tab("/")
+  draw_parts(tab, [("2 kΩ", "A and B"), ("3 kΩ", "C and D")])
+  tab.click(css(".to-shelf"))
+  tab.click("Sardines")
+  tab.press("ctrl+z")
+  expect tab.count(css(".inked")) == 0 and tab.is_disabled("Undo")
+}
+
+test "Undo never carries a drawing to the next batch" {
+  tab = open_tab("/")
+  draw_parts(tab, [("2 kΩ", "A and B"), ("3 kΩ", "C and D")])
+  pry_anyway(tab)
+  tab.press("ctrl+z")
+  expect tab.texts(css(".inked text")) == ["2 kΩ", "3 kΩ"]
+  tab.click("Another of these")
+  expect tab.count(css(".inked")) == 0 and tab.is_disabled("Undo")
+}
+
 test "readings from two tabs go in one notebook" {
   (first, second) = (open_tab("/"), open_tab("/"))
   second.click("Put the black clip on D")

@@ -1,4 +1,7 @@
 import test_tabs { css, open_tab }
+import ../rules/hookup { span_label, useful_hookups }
+import ../rules/shelf { Tin }
+import ../rules/solver { reading }
 
 with test_tabs
 
@@ -36,6 +39,45 @@ test "hints lead to the answer, and then run out" {
   }
 
   expect tab.texts(css(".suspects strong")) == ["1"] and tab.is_disabled("Hint")
+}
+
+// The wire joins B and C, so the two resistors from A can change places.
+test "there are enough readings once the circuits that fit all behave alike" {
+  tab = open_tab("/")
+  tab.click(css(".to-shelf"))
+  tab.click("Fuse Wire")
+  for _ in 0..4 {
+    if tab.is_disabled("Hint") { break }
+    tab.click("Hint")
+    tab.click("Take a reading")
+  }
+
+  expect tab.texts(css(".suspects strong")) == ["2"] and tab.is_disabled("Hint")
+  expect tab.texts(css(".enough"))
+    == ["They all behave alike. You have all the readings that you need."]
+}
+
+test "a notebook that runs to a second page keeps each reading beside its hookup" {
+  set_time_limit(2m)
+  tab = open_tab("/")
+  tab.click(css(".to-shelf"))
+  tab.click("Shortbread")
+  var labels = List<Text>(), meters = List<Text>()
+  for hookup in useful_hookups[..30] {
+    bridged = hookup.leads().map(lead => span_label(lead.place))
+    tab.click("Put the red clip on {hookup.red.label}")
+    tab.click("Put the black clip on {hookup.black.label}")
+    for span in bridged { tab.click("Bridge {span}") }
+    tab.click("Take a reading")
+    for span in bridged { tab.click("Bridge {span}") }
+    labels += ["+{hookup.red.label}", "−{hookup.black.label}"] + bridged
+    meters.push("{reading(Tin.shortbread.contents(1), hookup).text()} mA")
+  }
+
+  (first_labels, first_meters) = (tab.texts(css(".recall span")), tab.texts(css(".meter")))
+  tab.click("Next page")
+  expect first_labels + tab.texts(css(".recall span")) == labels
+  expect first_meters + tab.texts(css(".meter")) == meters
 }
 
 test "the bar shrinks with the logarithm of the circuits that fit" {

@@ -45,6 +45,38 @@ test "a wrong drawing is shown a hookup that exposes it, and can't be mended" {
   expect tab.has_text(css(".lid"), "BATCH 2") and tab.texts(css(".readout")) == ["not read yet"]
 }
 
+// Shortbread has 6 kΩ between A and B, 2 kΩ between C and D, and diodes from D to A and B to C.
+test "an opened tin shows its own parts and currents, and not the drawing's" {
+  tab = open_tab("/")
+  tab.click(css(".to-shelf"))
+  click_each(tab, ["Shortbread", "Draw between A and C", "Pry off the lid", "Pry it off"])
+  expect tab.texts(css(".insides text")) == ["6 kΩ", "diode", "diode", "2 kΩ"]
+  for placing in [
+    "translate(280 80) rotate(0.0)",
+    "translate(145 180) rotate(270.0)",
+    "translate(415 180) rotate(90.0)",
+    "translate(280 280) rotate(180.0)",
+  ] {
+    expect tab.count(css(".insides .part[transform='{placing}']")) == 1
+  }
+
+  // From A to D, the current has to go round by B and C.
+  tab.click("Put the black clip on D")
+  expect tab.texts(css(".readout")) == ["4/3 mA"] and tab.count(css(".bench .current")) == 3
+}
+
+test "the page asks before an empty drawing is judged, even with enough readings" {
+  tab = open_tab("/")
+  click_each(tab, ["Put the black clip on D", "Take a reading", "Pry off the lid"])
+  expect tab.has_text(css("dialog"), "You haven't drawn anything.")
+}
+
+test "the page asks before a guess is judged, though it explains every reading" {
+  tab = open_tab("/")
+  click_each(tab, ["Take a reading", "2 kΩ", "Draw between A and D", "Pry off the lid"])
+  expect tab.has_text(css("dialog"), "Circuits that behave differently still fit your readings.")
+}
+
 test "the lid stays on for someone who thinks better of it" {
   tab = open_tab("/")
   click_each(tab, ["Take a reading", "Draw between A and B"])
@@ -66,6 +98,19 @@ test "a hint and too many readings each cost a star" {
   solve_first_tin(tab)
   expect tab.texts(css(".stars li")) == ["Solved", "Over par", "Took a hint"]
   expect tab.texts(css(".earned")) == ["Solved"]
+}
+
+test "par itself earns the star, and one more reading doesn't" {
+  (tab, count) = (open_tab("/"), each(5, 6))
+  for span in ["A–B", "A–C", "B–C", "B–D", "C–D"][..count - 1] {
+    click_each(tab, ["Bridge {span}", "Take a reading", "Bridge {span}"])
+  }
+
+  solve_first_tin(tab)
+  expect tab.texts(css(".tally")) == ["{count} readings · par 5"]
+  expect tab.is_visible(css(".tally.over")) == (count == 6)
+  expect tab.texts(css(".stars li"))[1] == (if count == 5 { "Within par" } else { "Over par" })
+  expect tab.texts(css(".total")) == [if count == 5 { "★ 3 of 36" } else { "★ 2 of 36" }]
 }
 
 test "the answer that was just shown earns nothing on the next batch" {
