@@ -76,8 +76,4 @@ proof fn leaves_no_divisor(top: Int, bottom: Int, new_top: Int, new_bottom: Int)
 proof fn gcd_is_greatest(a: Int, b: Int, divisor: Int, in_a: Int, in_b: Int) {
   require a > Int.min_value(), b > 0, divisor > 0, a == divisor * in_a, b == divisor * in_b
   claim divisor <= a.gcd(b)
-
-  prove divisor <= b
-  prove a % divisor == 0 and b % divisor == 0
-  prove a.gcd(b) % divisor == 0
 }

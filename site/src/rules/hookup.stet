@@ -68,7 +68,7 @@ pub fn Hookup.label(self) -> Text {
   if bridged.is_empty() { clips } else { "{clips}, bridging {bridged.join(" and ")}" }
 }
 
-// Whether the spare leads make a path between two terminals. There are only two, so it's short.
+// Whether the spare leads make a path between two terminals. It takes one lead or both.
 pub spec fn Hookup.joins(self, a: Terminal, b: Terminal) -> Bool {
   a == b or runs_between(@yellow, a, b) or runs_between(@green, a, b) or terminals.any(via => {
     (runs_between(@yellow, a, via) and runs_between(@green, via, b))
@@ -107,6 +107,7 @@ fn Hookup.groups(self) -> List<Int> {
   groups
 }
 
+// This follows that loop, so that the prover can work it out for every position of the leads.
 spec fn groups_after(leads: [Branch]) -> [Int] {
   require every lead in leads { lead.place.end != :tag }
   claim result.size == 4

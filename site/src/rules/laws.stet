@@ -54,7 +54,6 @@ fn outflow(node: Node, branches: [Branch], currents: [Int]) -> Int {
 
   var sum = 0
   for index, branch in branches {
-    invariant sum == physics.leaving(node, branches, currents, index)
     invariant -index * modest <= sum <= index * modest
 
     sum += taken_from(node, branch.from(), branch.to(), currents[index])

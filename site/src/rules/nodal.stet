@@ -2,11 +2,11 @@
 import ./circuit { node_count }
 import ./proofs/building { carried, conducts_at_most, is_fed_at_most }
 import ./proofs/elimination {
-  out_of, Nodes, Rows, column_of, crossed, fed, has_fair_feeds, is_cut_off, is_network, is_step,
-  step_leaves_a_network, total, vector_of,
+  Nodes, Rows, column_of, crossed, fed, is_cut_off, is_network, is_step, out_of,
+  step_leaves_a_network, vector_of,
 }
 import ./proofs/matrix { identity }
-import ./proofs/stage { Limits, conductances, is_exact, is_small }
+import ./proofs/stage { Limits, is_exact, is_small }
 
 // Numbers up to this can be added with no risk of overflow.
 const roomy = 1 << 60
@@ -48,7 +48,6 @@ pub fn Equations.connect(edit self, a: Int, b: Int, conductance: Int) {
     }
   }
 
-  proof building.entries_are_bounded(before, roomy)
   @rows[a][a] += conductance
   @rows[b][b] += conductance
   @rows[a][b] -= conductance
@@ -97,8 +96,8 @@ pub fn Equations.solve(edit self, limits: ProofOnly<Limits>) -> Solution {
 
   var scale = 1
   spec var basis = identity()
-  proof stage.first_stage_is_exact(given)
   for node in 0..node_count {
+    // What's left is a smaller network, its numbers can't overflow, and nothing has been rounded.
     invariant is_network(@rows, scale, node), is_small(@rows, scale, node, limits)
     invariant is_exact(given, basis, @rows, scale, node)
 
@@ -129,6 +128,7 @@ pub fn Equations.solve(edit self, limits: ProofOnly<Limits>) -> Solution {
   Solution { scale, volts }
 }
 
+// Takes one node's voltage out of every other row.
 fn Equations.eliminate(edit self, node: Int, scale: Int) {
   spec before = old @rows
   proved require 0 <= node < node_count, stage.can_step(before, scale, node)

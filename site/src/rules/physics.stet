@@ -109,7 +109,6 @@ pub proof fn shorts_are_harmless(network: Network, flow: Flow) {
 
   // The clips bring (12 − meter) × meter, and the branches can only take power in.
   tellegen(network, flow, flow)
-  prove every count in 0..=network.branches.size { power(network.branches, flow, flow, count) >= 0 }
 }
 
 // The power that the first `count` branches would take, with x's voltages and y's currents.
@@ -174,6 +173,7 @@ proof fn one_battery_powers_both(network: Network, x: Flow, y: Flow) {
   require is_balanced(network, x), is_balanced(network, y)
   claim have_one_battery(network.branches, x, y)
 
+  // Tellegen's theorem applies to each of the four pairings.
   tellegen(network, x, x)
   tellegen(network, x, y)
   tellegen(network, y, x)
@@ -211,7 +211,6 @@ proof fn the_difference_has_no_power(branches: [Branch], x: Flow, y: Flow) {
   // In the difference of the flows the 12 V cancels out, and leaves nothing to supply any power.
   gap = y.scale * x.meter - x.scale * y.meter
   prove all_absorbed(branches, x, y, branches.size) == -gap * gap
-  prove gap * gap == 0
 }
 
 // The sum of `absorbed` over the first `count` branches, multiplied out.

@@ -10,7 +10,7 @@ import ./nodal { Equations, Solution }
 import ./physics { follows_guess, obeys_laws, shorts_are_harmless, the_laws_allow_one_reading }
 import ./proofs/building { carried, conducts_at_most, is_fed_at_most }
 import ./proofs/currents as kirchhoff {
-  across, crossing, holds_its_links, lacks_only_links, link_currents, surplus,
+  crossing, holds_its_links, lacks_only_links, link_currents, surplus,
 }
 import ./proofs/elimination { Nodes, fed, is_cut_off, is_fed_fairly, is_network }
 import ./proofs/groups as grouping {
@@ -79,9 +79,7 @@ pub fn solve(network: Network) -> Flow {
   claim terminates
 
   spec right = right_guess(network, network.branches.size, 0)
-  prove obeys_laws(network, flow_with(network, links_for(network.branches, right))) by {
-    unfold flow_for(network, right)
-  }
+  prove obeys_laws(network, flow_with(network, links_for(network.branches, right)))
 
   diode_count = network.branches.count(branch => branch.part == :diode)
   for guess in 0..1 << diode_count {
@@ -151,10 +149,6 @@ fn voltages(network: Network, is_link: [Bool]) -> Solution {
     }
 
     invariant every set: Nodes {
-      if is_cut_off(equations.rows, 0, set) { set[red] == set[black] }
-    }
-
-    invariant every set: Nodes {
       every trial: [Int; node_count] {
         if splits_no_group(set, groups) {
           carried(equations.rows, trial, set) == resisted(set, network, spread(trial, groups), done)
@@ -184,8 +178,6 @@ fn linked_groups(branches: [Branch], is_link: [Bool]) -> Groups {
 
   var groups = [0, 1, 2, 3, 4]
   for index, branch in branches {
-    invariant follow_links(groups, branches, is_link, index)
-
     if not is_link[index] { continue }
     (from, to) = (groups[Int(branch.from())], groups[Int(branch.to())])
     for edit group in groups {
@@ -215,13 +207,6 @@ fn add_link_currents(edit flow: Flow, network: Network, is_link: [Bool]) {
   flow.meter *= shares.scale
   for edit volts in flow.volts { volts *= shares.scale }
   for index, branch in network.branches {
-    invariant flow.currents.size == added.size
-    invariant every i in 0..index {
-      flow.currents[i] == shares.scale * begun.currents[i] + added[i]
-    }
-
-    invariant every i in index..added.size { flow.currents[i] == begun.currents[i] }
-
     flow.currents[index] *= shares.scale
     if is_link[index] { flow.currents[index] = drop_across(branch, shares.volts) }
   }

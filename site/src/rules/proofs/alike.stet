@@ -16,6 +16,8 @@ pub proof fn alike_hookups_read_alike(circuit: Circuit, one: Hookup, other: Hook
   (x, y) = (flow_of(circuit, one), flow_of(circuit, other))
   leads_are_wires(circuit, one, x)
   leads_are_wires(circuit, other, y)
+
+  // So the tin sees the same battery in both flows, wherever the leads and the clips are.
   the_tin_takes_all_the_power(circuit, one, x, x)
   the_tin_takes_all_the_power(circuit, one, y, x)
   the_tin_takes_all_the_power(circuit, other, x, y)
@@ -31,7 +33,6 @@ pub proof fn a_short_says_nothing(circuit: Circuit, hookup: Hookup) {
 
   flow = flow_of(circuit, hookup)
   leads_are_wires(circuit, hookup, flow)
-  prove flow.meter == 12 * flow.scale
   equal_meters_show_one_fraction(flow, reading(circuit, hookup), flow, Fraction(12, 1))
 }
 
@@ -52,6 +53,7 @@ proof fn stand_for_one(a: Circuit, b: Circuit, tried: [Hookup], hookup: Hookup) 
   require hookup.joins(hookup.red, hookup.black) or tried.any(other => are_alike(other, hookup))
   claim reading(a, hookup) == reading(b, hookup)
 
+  // Both circuits read as they did for a hookup like this one, or else both read 12 mA.
   if tried.first_where(other => are_alike(other, hookup)) is some(other) {
     alike_hookups_read_alike(a, other, hookup)
     alike_hookups_read_alike(b, other, hookup)
@@ -78,9 +80,6 @@ proof fn equal_meters_show_one_fraction(x: Flow, a: Fraction, y: Flow, b: Fracti
   require shows(x, a), shows(y, b), x.meter * y.scale == y.meter * x.scale
   claim a == b
 
-  multiply_both_sides(a.top * x.scale, x.meter * a.bottom, b.bottom * y.scale)
-  multiply_both_sides(b.top * y.scale, y.meter * b.bottom, a.bottom * x.scale)
-  multiply_both_sides(x.meter * y.scale, y.meter * x.scale, a.bottom * b.bottom)
   cancel(x.scale * y.scale, a.top * b.bottom, b.top * a.bottom)
   equal_values_are_equal(a, b)
 }

@@ -21,15 +21,6 @@ pub spec fn is_fed_at_most(rows: Rows, most: Int) -> Bool {
   every node in 0..node_count { -most <= rows[node][node_count] <= most }
 }
 
-pub proof fn entries_are_bounded(rows: Rows, most: Int) {
-  require is_network(rows, 1, 0), conducts_at_most(rows, most)
-  claim every row in 0..node_count {
-    every column in 0..node_count { -most <= rows[row][column] <= most }
-  } by {
-    cases row, column
-  }
-}
-
 // The amount, if the node is `a`, and its opposite if it's `b`.
 spec fn signed(node: Int, a: Int, b: Int, amount: Int) -> Int {
   (if node == a { amount } else { 0 }) - (if node == b { amount } else { 0 })
@@ -48,12 +39,10 @@ pub spec fn is_connected(before: Rows, rows: Rows, a: Int, b: Int, conductance: 
 
 pub proof fn connecting(before: Rows, rows: Rows, a: Int, b: Int, conductance: Int) {
   require is_connected(before, rows, a, b, conductance), conductance > 0, is_network(before, 1, 0)
-  claim is_network(rows, 1, 0) by { cases a, b }
+  claim is_network(rows, 1, 0)
   claim column_of(rows, node_count) == column_of(before, node_count)
   claim every set: Nodes {
     if is_cut_off(rows, 0, set) { is_cut_off(before, 0, set) and set[a] == set[b] }
-  } by {
-    prove a == b or (rows[a][b] < 0 and rows[b][a] < 0)
   }
 
   claim every set: Nodes {
@@ -102,8 +91,6 @@ spec fn dot(row: [Int; node_count + 1], volts: [Int; node_count]) -> Int {
 proof fn row_times_volts(rows: Rows, volts: [Int; node_count], node: Int) {
   require 0 <= node < node_count
   claim conductances(rows).times(vector_of(volts)).at(node) == dot(rows[node], volts)
-
-  cases node
 }
 
 proof fn row_carries_more(
@@ -120,8 +107,6 @@ proof fn row_carries_more(
   }
 
   claim dot(row, volts) == dot(before, volts) + amount * (volts[a] - volts[b])
-
-  cases a, b
 }
 
 proof fn total_changes(before: Vector, now: Vector, a: Int, b: Int, amount: Int, set: Nodes) {
@@ -136,7 +121,6 @@ proof fn total_changes(before: Vector, now: Vector, a: Int, b: Int, amount: Int,
     now,
     vector_of([0, 1, 2, 3, 4].map(node => before.at(node) + signed(node, a, b, amount))),
   )
-  cases a, b
 }
 
 pub proof fn feeding(before: Rows, rows: Rows, into: Int, from: Int, current: Int) {

@@ -2,7 +2,7 @@
 // then has the links balance each node. None of this runs.
 import ../circuit { Branch, Node, node_count }
 import ../laws { Flow, Network }
-import ../physics { drop, follows_guess, is_balanced, leaving, obeys_battery, parts_follow_guess }
+import ../physics { is_balanced, leaving, obeys_battery, parts_follow_guess }
 import ./elimination { Nodes, out_of }
 
 pub spec fn across(set: Nodes, from: Node, to: Node, current: Int) -> Int {
@@ -65,7 +65,6 @@ pub proof fn currents_are_small(network: Network, is_link: [Bool], flow: Flow) {
   claim every i in 0..flow.currents.size { -flow.meter <= flow.currents[i] <= flow.meter }
 
   leaves_the_high_ground(network, is_link, flow, network.red, network.black)
-  prove 0 <= flow.meter <= 12 * flow.scale
   prove every i in 0..flow.currents.size { -flow.meter <= flow.currents[i] <= flow.meter } by {
     leaves_the_high_ground(
       network,
@@ -88,7 +87,6 @@ proof fn leaves_the_high_ground(network: Network, is_link: [Bool], flow: Flow, a
   }
 
   prove holds_its_links(high, network.branches, is_link, network.branches.size)
-  prove surplus(high, network, flow, network.branches.size) == 0
   all_cross_outward(high, network.branches, flow.currents, network.branches.size)
 }
 
@@ -139,7 +137,6 @@ proof fn crossing_is_linear(
 
   if count > 0 {
     crossing_is_linear(set, branches, sum, factor, x, y, count - 1)
-    cases set[Int(branches[count - 1].from())], set[Int(branches[count - 1].to())]
   }
 }
 
@@ -207,9 +204,6 @@ pub proof fn links_balance_each_node(
 
   prove every set: Nodes { surplus(set, network, flow, size) == 0 } by {
     crossing_is_linear(set, network.branches, flow.currents, factor, begun.currents, added, size)
-    prove crossing(set, network.branches, added, size)
-      == factor * surplus(set, network, begun, size)
-    cases set[Int(network.red)], set[Int(network.black)]
   }
 
   sets_balance_each_node(network, flow)
@@ -228,7 +222,6 @@ pub proof fn sets_balance_each_node(network: Network, flow: Flow) {
       == physics.share(node, network.red, network.black, flow.meter)
   } by {
     crossing_one_node(node, network.branches, flow.currents, size)
-    prove surplus(only(node), network, flow, size) == 0
   }
 }
 
@@ -243,6 +236,4 @@ pub proof fn parts_still_follow(
   require is_sum(flow, factor, begun, added), parts_follow_guess(branches, is_link, begun)
   require every i in 0..branches.size { is_link[i] or added[i] == 0 }
   claim parts_follow_guess(branches, is_link, flow)
-
-  prove every branch in branches { drop(branch, flow) == factor * drop(branch, begun) }
 }

@@ -1,7 +1,7 @@
 // What holds at each stage of nodal's elimination. Taking a node out of a network of conductances
 // leaves a smaller network, whose numbers are fractions over `scale`. None of this runs.
 import ../circuit { node_count }
-import ./matrix { Matrix, Vector, equal_everywhere, exchange, identity }
+import ./matrix { Vector }
 
 pub type Rows = [[Int; node_count + 1]; node_count]
 
@@ -124,14 +124,6 @@ proof fn total_of_mixture(set: Nodes, s: Int, y: Vector, p: Int, x: Vector, q: I
   }
 
   claim s * total(y, set) == p * total(x, set) - q * total(f, set)
-
-  prove if set[0] { s * y.at(0) == p * x.at(0) - q * f.at(0) }
-  prove if set[1] { s * y.at(1) == p * x.at(1) - q * f.at(1) }
-  prove if set[2] { s * y.at(2) == p * x.at(2) - q * f.at(2) }
-  prove if set[3] { s * y.at(3) == p * x.at(3) - q * f.at(3) }
-  prove if set[4] { s * y.at(4) == p * x.at(4) - q * f.at(4) }
-
-  cases set[0], set[1], set[2], set[3], set[4]
 }
 
 pub proof fn step_leaves_a_network(rows: Rows, scale: Int, node: Int, next: Rows) {
@@ -164,11 +156,8 @@ proof fn step_keeps_a_rows_sum(rows: Rows, scale: Int, node: Int, next: Rows, ro
 
   (own, pivots) = (vector_of(rows[row]), vector_of(rows[node]))
   later = nodes_from(node + 1)
-  prove total(own, nodes_from(node)) == rows[row][node] + total(own, later) by { cases node }
-  prove total(pivots, later) == -rows[node][node] by { cases node }
-  if row == node {
-    prove sum == total(pivots, later) by { cases node }
-  } else {
+  prove total(own, nodes_from(node)) == rows[row][node] + total(own, later)
+  if row != node {
     total_of_mixture(
       later,
       scale,
@@ -198,15 +187,6 @@ proof fn step_keeps_a_conductance(
   claim if row > node and row != column and next[row][column] == 0 {
     rows[row][column] == 0 and (rows[row][node] == 0 or rows[node][column] == 0)
   }
-
-  if row != node and row != column {
-    prove scale * next[row][column] == crossed(rows, node, row, column)
-    mul_nonnegative(-rows[row][node], -rows[node][column])
-    mul_nonnegative(rows[node][node], -rows[row][column])
-    if row > node {
-      prove crossed(rows, node, row, column) == crossed(rows, node, column, row)
-    }
-  }
 }
 
 pub proof fn step_keeps_feeds_fair(rows: Rows, scale: Int, node: Int, next: Rows, most: Int) {
@@ -219,8 +199,6 @@ pub proof fn step_keeps_feeds_fair(rows: Rows, scale: Int, node: Int, next: Rows
       is_fed_fairly(next, node + 1, set, most * rows[node][node])
     }
   } by {
-    feed_is_fair(rows, node, set, most * scale)
-    feed_is_fair(rows, node, including(set, node), most * scale)
     step_shares_a_feed(rows, scale, node, next, set, most)
   }
 }
@@ -230,8 +208,6 @@ pub proof fn feed_is_fair(rows: Rows, first: Int, set: Nodes, most: Int) {
     has_fair_feeds(rows, first, most),
     every node in 0..first { not set[node] }
   claim is_fed_fairly(rows, first, set, most)
-
-  unfold has_fair_feeds(rows, first, most)
 }
 
 pub spec fn including(set: Nodes, node: Int) -> Nodes {
@@ -258,7 +234,6 @@ proof fn step_shares_a_feed(rows: Rows, scale: Int, node: Int, next: Rows, set: 
   (pivot, share) = (rows[node][node], -total(column_of(rows, node), set))
   (without, within) = (fed(rows, set), fed(rows, including(set, node)))
   share_of_a_set(rows, scale, node, set)
-  prove within == without + rows[node][node_count] by { cases node }
   total_of_mixture(
     set,
     scale,
@@ -280,8 +255,6 @@ proof fn share_of_a_set(rows: Rows, scale: Int, node: Int, set: Nodes) {
   claim 0 <= share <= rows[node][node]
   claim if is_cut_off(rows, node, set) { share == 0 }
   claim if is_cut_off(rows, node, including(set, node)) { share == rows[node][node] }
-
-  cases node
 }
 
 proof fn step_cuts_nothing_off(rows: Rows, scale: Int, node: Int, next: Rows, set: Nodes) {
@@ -295,8 +268,6 @@ proof fn step_cuts_nothing_off(rows: Rows, scale: Int, node: Int, next: Rows, se
         rows[inside][outside] == 0 and (rows[inside][node] == 0 or rows[node][outside] == 0)
       }
     }
-  } by {
-    step_keeps_a_conductance(rows, scale, node, next, inside, outside)
   }
 }
 
@@ -305,10 +276,4 @@ proof fn weighted_average(scale: Int, y: Int, whole: Int, share: Int, u: Int, v:
   require -most * scale <= u <= most * scale, -most * scale <= v <= most * scale
   claim -most * whole <= y <= most * whole
   claim if (share == 0 and u == 0) or (share == whole and v == 0) { y == 0 }
-
-  mul_monotonic(u, most * scale, whole - share)
-  mul_monotonic(v, most * scale, share)
-  mul_monotonic(-most * scale, u, whole - share)
-  mul_monotonic(-most * scale, v, share)
-  prove scale * (-most * whole) <= scale * y <= scale * (most * whole)
 }

@@ -4,7 +4,7 @@ import ../circuit { Branch, node_count }
 import ../laws { Flow, Network }
 import ../nodal { Solution }
 import ../physics
-import ./currents { across, crossing, holds_its_links, lacks_only_links }
+import ./currents { across, holds_its_links, lacks_only_links }
 import ./elimination { Nodes }
 
 // For each node, the one that stands for its group.
@@ -99,23 +99,5 @@ pub proof fn ohms_law_does_the_rest(network: Network, is_link: [Bool], flow: Flo
     if holds_its_links(set, network.branches, is_link, size) {
       currents.surplus(set, network, flow, size) == 0
     }
-  } by {
-    resistors_carry_it_all(set, network, flow, size)
   }
-
-  prove every i, branch in network.branches {
-    physics.part_follows(branch.part, is_link[i], physics.drop(branch, flow), flow.currents[i])
-  }
-}
-
-proof fn resistors_carry_it_all(set: Nodes, network: Network, flow: Flow, count: Size) {
-  require count <= network.branches.size, count <= flow.currents.size
-  require every i in 0..count {
-    flow.currents[i] == by_ohms_law(network.branches[i], flow.volts)
-  }
-
-  claim resisted(set, network, flow.volts, count)
-    == resisted(set, network, flow.volts, 0) + crossing(set, network.branches, flow.currents, count)
-
-  if count > 0 { resistors_carry_it_all(set, network, flow, count - 1) }
 }

@@ -79,6 +79,7 @@ proof fn one_of_two_is_right(network: Network, diode: Size, off: Int, on: Int) {
   }
 
   prove every i in 0..branches.size { i == diode or physics.absorbed(branches, x, y, i) >= 0 } by {
+    // The earlier branches are lawful in both flows, and the later ones are guessed the same way.
     if i < diode { physics.lawful_part_absorbs(branches, x, y, i) }
     if i > diode {
       physics.guessed_part_absorbs(branches, x, y, i, is_link_in(branches, off, i))

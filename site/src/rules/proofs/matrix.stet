@@ -112,9 +112,6 @@ proof fn det5_is_linear(t: Vector, p: Int, u: Vector, q: Int, m: Matrix) {
   det4_is_linear(t, p, u, q, m.b, m.d, m.e)
   det4_is_linear(t, p, u, q, m.b, m.c, m.e)
   det4_is_linear(t, p, u, q, m.b, m.c, m.d)
-  unfold det5(t.scaled(p).plus(u.scaled(q)), m.b, m.c, m.d, m.e)
-  unfold det5(t, m.b, m.c, m.d, m.e)
-  unfold det5(u, m.b, m.c, m.d, m.e)
 }
 
 proof fn det4_is_linear(t: Vector, p: Int, u: Vector, q: Int, v: Vector, w: Vector, x: Vector) {
@@ -142,7 +139,6 @@ proof fn cramers_rule(m: Matrix, x: Vector, target: Vector, factor: Int, index: 
     two = m.a.scaled(x.a).plus(m.b.scaled(x.b))
     three = two.scaled(1).plus(m.c.scaled(x.c))
     four = three.scaled(1).plus(m.d.scaled(x.d))
-    prove four.scaled(1).plus(m.e.scaled(x.e)) == target.scaled(factor).plus(target.scaled(0))
     repeated_column(m.b, m.c, m.d, m.e)
     det5_is_linear(m.a, x.a, m.b, x.b, m)
     det5_is_linear(two, 1, m.c, x.c, m)
@@ -157,9 +153,7 @@ proof fn cramers_rule(m: Matrix, x: Vector, target: Vector, factor: Int, index: 
       factor,
       index - 1,
     )
-    prove m.rotated().with_column(index - 1, target) == m.with_column(index, target).rotated()
     rotating_keeps_the_determinant(m)
-    rotating_keeps_the_determinant(m.with_column(index, target))
   }
 }
 
@@ -225,8 +219,6 @@ proof fn with_column_times(m: Matrix, index: Int, column: Vector, x: Vector, ent
   require 0 <= index < node_count, x.at(index) == 0
   claim m.with_column(index, column).times(x.with_entry(index, entry))
     == m.times(x).plus(column.scaled(entry))
-
-  cases index
 }
 
 proof fn divide_through(m: Matrix, x: Vector, y: Vector, target: Vector, scale: Int, factor: Int) {
@@ -247,12 +239,6 @@ proof fn cancel(x: Vector, y: Vector, scale: Int) {
 pub proof fn equal_everywhere(x: Vector, y: Vector) {
   require every index in 0..node_count { x.at(index) == y.at(index) }
   claim x == y
-
-  prove x.at(0) == y.at(0),
-    x.at(1) == y.at(1),
-    x.at(2) == y.at(2),
-    x.at(3) == y.at(3),
-    x.at(4) == y.at(4)
 }
 
 pub proof fn unused_columns_are_ignored(m: Matrix, other: Matrix, x: Vector) {
@@ -262,6 +248,7 @@ pub proof fn unused_columns_are_ignored(m: Matrix, other: Matrix, x: Vector) {
 
   claim m.times(x) == other.times(x)
 
+  // Each of the five columns adds the same to both.
   prove m.column(0).scaled(x.at(0)) == other.column(0).scaled(x.at(0))
   prove m.column(1).scaled(x.at(1)) == other.column(1).scaled(x.at(1))
   prove m.column(2).scaled(x.at(2)) == other.column(2).scaled(x.at(2))

@@ -2,14 +2,15 @@
 // rounded, and the numbers are too small to overflow. None of this runs.
 import ../circuit { node_count }
 import ./elimination {
-  Rows, column_of, crossed, feed_is_fair, has_fair_feeds, including, is_network, is_step,
-  nodes_from, step_keeps_feeds_fair, step_leaves_a_network, Nodes, is_fed_fairly, is_cut_off,
+  Nodes, Rows, column_of, crossed, feed_is_fair, has_fair_feeds, including, is_fed_fairly,
+  is_network, is_step, nodes_from, step_keeps_feeds_fair,
 }
-import ./matrix { Matrix, Vector, equal_everywhere, exchange, identity }
+import ./matrix { Matrix, Vector, exchange }
 
 // The most conductance at any node, and the most current that's fed into any set of nodes.
 pub spec data Limits { conductance: Int, feed: Int }
 
+// The most that the scale can be after this many pivots.
 pub spec fn Limits.scale_at(self, stage: Int) -> Int {
   require @conductance >= 1
   claim result >= 1
@@ -17,6 +18,7 @@ pub spec fn Limits.scale_at(self, stage: Int) -> Int {
   if stage <= 0 { 1 } else { @conductance * @scale_at(stage - 1) }
 }
 
+// The same for the last column of a row that's done, which ends up as its node's volts.
 pub spec fn Limits.volts_at(self, stage: Int) -> Int {
   require @conductance >= 1
 
@@ -66,15 +68,9 @@ proof fn pivot_is_largest(rows: Rows, scale: Int, node: Int, limits: Limits, row
 
   claim if most == 0 { rows[row][node_count] == 0 }
 
-  prove every column in node..node_count { -most <= rows[row][column] <= most } by {
-    cases node, row
-  }
-
   if row >= node {
     feed_is_fair(rows, node, including(nodes_from(node_count), row), limits.feed * scale)
   }
-
-  cases row
 }
 
 // A node with no pivot is joined to none of the rest, and is fed nothing.
@@ -85,17 +81,11 @@ pub proof fn skipping_is_safe(rows: Rows, scale: Int, node: Int, limits: Limits)
   claim every column in node..=node_count { rows[node][column] == 0 }
 
   pivot_is_largest(rows, scale, node, limits, node)
-  prove is_network(rows, scale, node + 1) by { cases node }
   prove every set: Nodes {
     if (every gone in 0..node + 1 { not set[gone] }) {
       is_fed_fairly(rows, node + 1, set, limits.feed * scale)
     }
-  } by {
-    feed_is_fair(rows, node, set, limits.feed * scale)
-    prove if is_cut_off(rows, node + 1, set) { is_cut_off(rows, node, set) }
   }
-
-  limits_grow(limits, node, node + 1)
 }
 
 proof fn limits_grow(limits: Limits, stage: Int, later: Int) {
@@ -105,16 +95,9 @@ proof fn limits_grow(limits: Limits, stage: Int, later: Int) {
   claim limits.volts_at(stage) <= limits.volts_at(later)
 
   if stage < later { limits_grow(limits, stage, later - 1) }
-  prove limits.scale_at(stage) <= limits.scale_at(later)
-  product_is_bounded(
-    stage * limits.feed,
-    later * limits.feed,
-    limits.scale_at(stage),
-    limits.scale_at(later),
-  )
 }
 
-pub proof fn product_is_bounded(x: Int, most_x: Int, y: Int, most_y: Int) {
+proof fn product_is_bounded(x: Int, most_x: Int, y: Int, most_y: Int) {
   require -most_x <= x <= most_x, -most_y <= y <= most_y
   claim -most_x * most_y <= x * y <= most_x * most_y
 }
@@ -130,6 +113,8 @@ proof fn products_fit(rows: Rows, scale: Int, node: Int, limits: Limits, row: In
   (factor, entry) = (limits.scale_at(4), limits.feed * limits.scale_at(3))
   entry_is_small(rows, scale, node, limits, row, column)
   entry_is_small(rows, scale, node, limits, node, column)
+
+  // The two products come to four times factor × entry, which `are_safe` allows for.
   product_is_bounded(rows[node][node], factor, rows[row][column], 3 * entry)
   product_is_bounded(rows[row][node], factor, rows[node][column], entry)
 }
@@ -143,20 +128,9 @@ proof fn entry_is_small(rows: Rows, scale: Int, node: Int, limits: Limits, row: 
   claim -3 * entry <= rows[row][column] <= 3 * entry
   claim if row >= node { -entry <= rows[row][column] <= entry }
 
-  pivot_is_positive(rows, scale, node)
   pivot_is_largest(rows, scale, node, limits, row)
   limits_grow(limits, node, 3)
-  limits_grow(limits, 3, 4)
-  mul_monotonic(scale, limits.scale_at(3), limits.conductance)
   mul_monotonic(scale, limits.scale_at(3), limits.feed)
-  mul_monotonic(limits.conductance, limits.feed, scale)
-}
-
-proof fn pivot_is_positive(rows: Rows, scale: Int, node: Int) {
-  require 0 <= node < node_count, is_network(rows, scale, node), rows[node][node] != 0
-  claim rows[node][node] > 0, node <= 3
-
-  cases node
 }
 
 pub proof fn step_stays_small(rows: Rows, scale: Int, node: Int, next: Rows, limits: Limits) {
@@ -164,8 +138,6 @@ pub proof fn step_stays_small(rows: Rows, scale: Int, node: Int, next: Rows, lim
   require is_step(rows, scale, node, next)
   claim is_small(next, rows[node][node], node + 1, limits)
 
-  pivot_is_positive(rows, scale, node)
-  mul_monotonic(scale, limits.scale_at(node), limits.conductance)
   step_keeps_feeds_fair(rows, scale, node, next, limits.feed)
   prove every row in node + 1..node_count {
     next[row][row] <= limits.conductance * rows[node][node]
@@ -193,11 +165,7 @@ proof fn conductance_stays_small(
   require rows[row][row] <= most * scale
   claim next[row][row] <= most * rows[node][node]
 
-  prove scale * next[row][row] == crossed(rows, node, row, row)
-
-  mul_nonnegative(-rows[row][node], -rows[node][row])
   mul_monotonic(rows[row][row], most * scale, rows[node][node])
-  prove scale * next[row][row] <= scale * (most * rows[node][node])
 }
 
 proof fn volts_stay_small(rows: Rows, scale: Int, node: Int, next: Rows, limits: Limits, row: Int) {
@@ -206,7 +174,6 @@ proof fn volts_stay_small(rows: Rows, scale: Int, node: Int, next: Rows, limits:
   claim -limits.volts_at(node + 1) <= next[row][node_count] <= limits.volts_at(node + 1)
 
   pivot_is_largest(rows, scale, node, limits, node)
-  pivot_is_largest(rows, scale, node, limits, row)
   volts_have_room(limits, node, scale)
   if row < node {
     prove scale * next[row][node_count] == crossed(rows, node, row, node_count)
@@ -217,17 +184,7 @@ proof fn volts_stay_small(rows: Rows, scale: Int, node: Int, next: Rows, limits:
       limits.volts_at(node),
     )
     product_is_bounded(rows[row][node], scale, rows[node][node_count], limits.feed * scale)
-    divide_bound(
-      scale,
-      next[row][node_count],
-      limits.conductance * limits.volts_at(node) + limits.feed * scale,
-    )
   }
-}
-
-proof fn divide_bound(scale: Int, x: Int, most: Int) {
-  require scale > 0, -scale * most <= scale * x <= scale * most
-  claim -most <= x <= most
 }
 
 proof fn volts_have_room(limits: Limits, stage: Int, scale: Int) {
@@ -235,11 +192,6 @@ proof fn volts_have_room(limits: Limits, stage: Int, scale: Int) {
 
   spec grown = limits.conductance * limits.volts_at(stage)
   claim 0 <= grown, grown + limits.feed * scale <= limits.volts_at(stage + 1)
-
-  limits_grow(limits, 0, stage)
-  limits_grow(limits, stage, stage + 1)
-  mul_monotonic(scale, limits.scale_at(stage + 1), limits.feed)
-  prove limits.volts_at(stage + 1) == grown + limits.feed * limits.scale_at(stage + 1)
 }
 
 // What Cramer's rule says that a column becomes.
@@ -302,7 +254,6 @@ pub proof fn step_is_safe(
   require is_exact(given, basis, rows, scale, node), rows[node][node] != 0
   claim can_step(rows, scale, node)
 
-  pivot_is_positive(rows, scale, node)
   prove every row in 0..node_count {
     every column in node + 1..=node_count {
       top = crossed(rows, node, row, column)
@@ -375,8 +326,6 @@ proof fn column_stays_exact(
   prove every row in 0..node_count { next[row][column] == solution.at(row) } by {
     if row != node { prove scale * next[row][column] == scale * solution.at(row) }
   }
-
-  equal_everywhere(column_of(next, column), solution)
 }
 
 pub spec fn conductances(rows: Rows) -> Matrix {
@@ -389,8 +338,6 @@ pub spec fn conductances(rows: Rows) -> Matrix {
   }
 }
 
-pub proof fn first_stage_is_exact(given: Rows) { claim is_exact(given, identity(), given, 1, 0) }
-
 // The basis lacks only the skipped nodes' columns, and those nodes are at 0 V.
 pub proof fn last_stage_is_solved(given: Rows, basis: Matrix, rows: Rows, scale: Int) {
   require is_exact(given, basis, rows, scale, node_count)
@@ -398,5 +345,4 @@ pub proof fn last_stage_is_solved(given: Rows, basis: Matrix, rows: Rows, scale:
     == column_of(given, node_count).scaled(scale)
 
   matrix.unused_columns_are_ignored(basis, conductances(given), column_of(rows, node_count))
-  prove basis.expresses(column_of(given, node_count), column_of(rows, node_count))
 }
