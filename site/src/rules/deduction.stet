@@ -1,6 +1,6 @@
 // What can be worked out from the readings alone. Nothing here sees inside the tin.
 import ./circuit { Circuit }
-import ./fraction { Fraction }
+import ./fraction { Fraction, have_same_value }
 import ./hookup { Hookup, useful_hookups }
 import ./judge { behave_alike, first_difference, judge }
 import ./proofs/alike { useful_hookups_stand_for_all }
@@ -9,6 +9,8 @@ import ./solver { reading }
 pub data Measurement { hookup: Hookup, milliamps: Fraction }
 
 pub fn explains(circuit: Circuit, measurement: Measurement) -> Bool {
+  claim result == have_same_value(reading(circuit, measurement.hookup), measurement.milliamps)
+
   reading(circuit, measurement.hookup) == measurement.milliamps
 }
 

@@ -28,6 +28,7 @@ spec fn stars_due(attempt: Attempt, par: Int) -> Int {
 pub fn score(attempt: Attempt, par: Int) -> Score {
   claim result.stars() == stars_due(attempt, par)
   claim result.is_right == is_solved(attempt)
+  claim result.is_within_par == (is_solved(attempt) and attempt.tried.size <= par)
   claim result.is_unaided == (is_solved(attempt) and not attempt.took_hint)
 
   is_right = attempt.opened()?.verdict == :accepted
