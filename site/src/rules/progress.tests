@@ -31,6 +31,24 @@ test "a worse try at a fresh tin leaves the best score, and all of it can be sav
   expect json.try_decode<Progress>(json.encode(progress)) == progress
 }
 
+// The proofs take these rules for granted of every value, and a save is the one way round the code.
+test "a save that holds an impossible circuit, hookup or score isn't read" {
+  var progress = Progress()
+  progress.work_on(:pear_drops, it => it.measure(useful_hookups[0]))
+  saved = json.encode(progress)
+  expect json.try_decode<Progress>(saved) == progress
+  for (sound, damaged) in [
+    (`"resistor":3`, `"resistor":5`),
+    (`"place":"bd"`, `"place":"ad"`),
+    (`"black":"b"`, `"black":"a"`),
+    (`"black":"b"`, `"black":"tag"`),
+    (`"black":"b"`, `"black":"b","green":"a_tag"`),
+    (`"best":0`, `"best":4`),
+  ] {
+    expect json.try_decode<Progress>(saved.replace(sound, damaged)) is none
+  }
+}
+
 type Count = Int where 0 <= it <= 9
 
 // To measure is to read the first few useful hookups, and a wrong drawing is an empty one.
