@@ -45,48 +45,73 @@ It's written in Stet, whose pages are experimental. It has been tried only in Ch
 
 ## What's proved
 
-These hold for every circuit and every hookup.
+The proofs are about site/src/rules, and hold for every circuit and every hookup. That the page
+passes the rules the right tin and hookup, and shows what they return, is only tested.
 
-- The solver always finds an answer, for any drawing of up to ten parts with both spare leads on.
-  One of its guesses about the diodes is right, no division rounds, and no number overflows.
+**Readings**
+
+- The solver always finds a reading, even for ten parts with both spare leads on. One of its guesses
+  about the diodes is always right, and no number overflows.
 - The laws of the parts, with Kirchhoff's, allow only one meter reading, and that's exactly the
-  fraction that's computed.
-- A reading is always from 0 to 12 mA, so a short is harmless.
+  fraction that's computed. It's in its lowest terms, so two are equal just when their values are.
+- A reading is always from 0 to 12 mA. A short reads 12 mA, whatever is in the tin.
+- Two hookups count as alike just when they make the same connections, and then they read alike.
+  One counts as a short just when the spare leads join its clips. Every other hookup is like one of
+  the useful ones, so circuits that agree on those agree on them all.
+- While the lid is on, the meter answers only for a hookup that's like one that has been counted,
+  and shows just what that one did.
+
+**The notebook and the verdict**
+
+- The notebook has the tin's own reading for each hookup that was counted, in order.
+- The count of circuits that still fit, after each reading, is of just those that explain every
+  reading so far.
+- There are enough readings, and no more hints, just when the circuits that fit all behave alike.
+  Any listed circuit that explains the readings is then accepted, provided that the listing has one
+  that behaves like the tin. Making that listing is only tested.
 - A drawing is accepted just when every hookup gives the same reading for it as for the tin, and
-  the hookup that's chosen for a wrong one gives two different readings. A fraction is always in its
-  lowest terms, and two are equal just when their values are.
-- The count of circuits that still fit keeps just those that explain every reading. "You have
-  all the readings that you need" comes, and the hints stop, just when those all behave alike. Any
-  listed circuit that explains the readings is then accepted. Listing the circuits to begin with is
-  only tested, against a plain listing for each of the twelve tins.
-- While the lid is on, the meter answers only for a hookup that's like one that has been counted.
-- Two hookups count as alike just when they make the same connections, and one counts as a short
-  just when the spare leads join its clips. Alike hookups read alike, so a free repeat shows
-  nothing new, and a short always reads 12 mA. Circuits that agree on the 62 useful hookups agree on
-  them all.
-- The notebook has the tin's own reading for each hookup that was counted, in order, and an opened
-  tin gives up just what it holds.
-- Measuring, drawing, taking a hint and prying never change what's in the tin, its batch, or the
-  work on any other tin. Once the lid is off, they don't change the work on that one either.
+  the hookup that's chosen for a wrong one gives two different readings.
+- A tin gives up its contents only once it's open, and they're just what it holds.
+- No circuit has two parts between the same pair.
+
+**Stars and the shelf**
+
 - There are no stars unless the lid is off and the drawing is right. Then there are three, less one
-  for going over par and one for a hint. A tin's best never falls, even when it's swapped for the
-  next batch, and rises only to the stars just earned. The shelf's total is the sum of the bests.
-- A drawing of what any of the nine batches before held is judged wrong, for every tin and every
-  batch. That leaves out a saved tin that an older page filled.
-- After batch 1, a tin holds one of the circuits that its notebook starts from, and taking out any
-  one part changes some reading.
+  for going over par and one for taking a hint.
+- A tin's best never falls, even when it's swapped for the next batch, and rises only to the stars
+  that have been earned. The total is the sum of the bests. A saved best is taken on trust, and a
+  save that can't be read starts the shelf again.
+- Measuring, drawing, taking a hint and prying never change what's in the tin, its batch, or the
+  work on any other tin. Once the lid is off, they don't change the work on that one either. That
+  the shelf does record each of them on a sealed tin is only tested.
 - Swapping an opened tin gives the next batch, which depends only on the tin and the batch's number.
   It never replaces a sealed tin, or touches the work on another.
-- No circuit has two parts between the same pair.
+
+**Batches,** whenever one is found, and leaving out a saved tin that an older page filled
+
+- A drawing of what any of the nine batches before held is judged wrong.
+- After batch 1, a tin holds a circuit from its listing, and taking out any one part changes some
+  reading.
+
+Reading a circuit and judging a drawing are proved never to panic. The other proofs are about calls
+that return.
 
 ## What's only tested
 
-- That the laws are written down rightly. Readings are compared with some worked out by hand, and
-  with a separate floating-point simulation of nearly ideal parts.
-- Par and the hints, by playing out every circuit that each tin's list allows.
-- That batches never run out, that each keeps to its list, and that batch 1 has no idle part.
-- Saving.
-- All that the page shows and does, including dragging, touch, the keys, two tabs and a phone's width.
+- That the laws are written down rightly, with each place's two ends and each diode's direction.
+  Readings are compared with some worked out by hand, and with a separate floating-point simulation
+  of nearly ideal parts.
+- That a tin's listing has each circuit that its list of parts allows, once, and no others. All
+  twelve are compared with a plain listing.
+- That batch 1 of each tin is in its listing and has no part that can't be detected, and that
+  batches never run out.
+- Par and the choice of hints, by playing out every circuit that each tin's list allows.
+- Recording and saving work, against a plain model of two tins.
+- All that the page shows and does, including the drawing tools, Undo, the questions before prying,
+  dragging, touch, the keys, two tabs and a phone's width.
+
+A save is checked as it's read, for an impossible part, hookup or number of stars, and for two parts
+in one place.
 
 The answer is in the browser's storage, so the lid only stops those who want it to.
 
@@ -95,6 +120,10 @@ The answer is in the browser's storage, so the lid only stops those who want it 
 - site/src/rules has the rules, with no state or views. Start with circuit, hookup, solver and
   judge. physics has the laws as mathematics, and the proof that they allow one reading. family
   sorts circuits into ten families by their readings, and shelf takes batches from each in turn.
+- site/src/rules/proofs has the longer proofs, and none of it runs. alike shows that alike hookups
+  read alike. The rest show that the solver returns: matrix, elimination, stage and building that
+  the equations are solved exactly, groups and currents that each guess is worked out rightly, and
+  guesses that one of them is right. They rely on five nodes and at most twelve branches.
 - site/src/session.stet has the page's state, and site/src/views draws it.
 
 It uses Stet's look, icons, dialogs, toasts, tooltips, shortcuts, data table and undo. The shelf is a
