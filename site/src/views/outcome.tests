@@ -77,6 +77,17 @@ test "the page asks before a guess is judged, though it explains every reading" 
   expect tab.has_text(css("dialog"), "Circuits that behave differently still fit your readings.")
 }
 
+// Two of 1 kΩ in a row read like the tin's 2 kΩ, but the list allows only one resistor.
+test "the page asks before judging a drawing that explains every reading, but can't be right" {
+  tab = open_tab("/")
+  click_each(tab, ["Put the black clip on D", "Take a reading"])
+  click_each(tab, ["Draw between A and B", "Draw between B and D"])
+  expect tab.is_visible("Explains 1 of 1 reading") and tab.is_visible(css(".enough"))
+  expect tab.count(css(".ready")) == 0
+  tab.click("Pry off the lid")
+  expect tab.has_text(css("dialog"), "Nothing that the list allows behaves like your drawing.")
+}
+
 test "the lid stays on for someone who thinks better of it" {
   tab = open_tab("/")
   click_each(tab, ["Take a reading", "Draw between A and B"])
