@@ -1,9 +1,10 @@
 // The button that opens the tin, and what can be said of the drawing before that.
 import widgets/dialog
-import ../rules/deduction { explains }
+import ../rules/doubt { Doubt, count_unexplained, doubt_about }
 import ../session
 
-live unexplained = session.measurements.count(taken => not explains(session.drawing, taken))
+live unexplained = count_unexplained(session.drawing, session.measurements)
+live doubt = doubt_about(session.drawing, session.measurements, session.deduced.suspects)
 
 pub view PryBar() {
   count = session.measurements.size
@@ -22,17 +23,17 @@ pub view PryBar() {
         if is_listed { "Matches the list of parts" } else { "Doesn't match the list of parts" }
       </li>
     </ul>
-    <button class.ready={doubt() is none} on.click={await pry()}>"Pry off the lid"</button>
+    <button class.ready={@doubt is none} on.click={await pry()}>"Pry off the lid"</button>
   </footer>
 }
 
 // Prying can't be undone, so this asks first if the drawing is bound to be wrong, or is a guess.
 fn pry() {
-  if doubt() is some(detail) {
+  if @doubt is some(doubt) {
     asked_about = (session.tin, session.entry.batch)
     is_sure = await dialog.confirm(
       "Pry it off anyway?",
-      detail: "{detail} The lid won't go back on.",
+      detail: "{warning(doubt)} The lid won't go back on.",
       accept: "Pry it off",
       decline: "Keep working",
     )
@@ -44,15 +45,10 @@ fn pry() {
   session.pry()
 }
 
-fn doubt() -> Text? {
-  if session.drawing.branches.is_empty() { return "You haven't drawn anything." }
-  if @unexplained > 0 {
-    return "Your drawing disagrees with {@unexplained.with_noun("reading", "readings")}."
+fn warning(about: Doubt) -> Text {
+  match about {
+    :nothing_drawn => "You haven't drawn anything."
+    :disagrees(count) => "Your drawing disagrees with {count.with_noun("reading", "readings")}."
+    :unsettled => "Circuits that behave differently still fit your readings."
   }
-
-  if not session.knows_enough {
-    return "Circuits that behave differently still fit your readings."
-  }
-
-  none
 }
