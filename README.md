@@ -30,8 +30,8 @@ It's written in Stet, whose pages are experimental. It has been tried only in Ch
   same connections as an earlier reading isn't counted again.
 - A drawing is right if it reads the same as the tin for every hookup, even with parts that aren't
   on the list. A wrong one is shown a hookup that exposes it.
-- Prying is final, whether the drawing is right or wrong. The page asks first if the drawing is
-  empty or disagrees with a reading, or if the readings leave the answer open.
+- Prying is final, whether the drawing is right or wrong. The page asks first, unless the readings
+  and the list together show that the drawing is right.
 - Par is two more than the readings that the hints need for the unluckiest circuit on the list.
 - A batch of a tin is the same for everyone, and the shelf keeps the most stars from any one batch.
 - Among any ten batches in a row of one tin, batch 1 included, no two behave alike. Circuits behave
@@ -69,6 +69,9 @@ passes the rules the right tin and hookup, and shows what they return, is only t
 - There are enough readings, and no more hints, just when the circuits that fit all behave alike.
   Any listed circuit that explains the readings is then accepted, provided that the listing has one
   that behaves like the tin. Making that listing is only tested.
+- There's no warning before prying just when something is drawn, it explains every reading, and
+  some circuits still fit, all of which behave like it. With the same proviso about the listing,
+  such a drawing is accepted, whatever its parts.
 - A drawing is accepted just when every hookup gives the same reading for it as for the tin, and
   the hookup that's chosen for a wrong one gives two different readings.
 - A tin gives up its contents only once it's open, and they're just what it holds.

@@ -3,7 +3,7 @@ import ./circuit { Circuit }
 import ./deduction { Measurement, deduce, explains, is_settled }
 import ./judge { behave_alike, judge }
 
-pub type Doubt = nothing_drawn | disagrees(readings: Int) | unsettled
+pub type Doubt = nothing_drawn | disagrees(readings: Int) | unsettled | unlisted
 
 pub fn count_unexplained(drawing: Circuit, notebook: [Measurement]) -> Int {
   notebook.count(taken => not explains(drawing, taken))
@@ -22,7 +22,10 @@ pub fn doubt_about(drawing: Circuit, notebook: [Measurement], suspects: [Circuit
   unexplained = count_unexplained(drawing, notebook)
   if unexplained > 0 { return :disagrees(unexplained) }
   if not is_settled(suspects) { return :unsettled }
-  none
+
+  // A drawing that's off the list is still right if it behaves like the suspects.
+  suspect = suspects.first() else return :unlisted
+  if judge(suspect, drawing) == :accepted { none } else { :unlisted }
 }
 
 // Whatever they've drawn, nobody who pries with no warning is judged wrong.

@@ -88,6 +88,18 @@ test "the page asks before judging a drawing that explains every reading, but ca
   expect tab.has_text(css("dialog"), "Nothing that the list allows behaves like your drawing.")
 }
 
+// Fuse Wire's wire puts its 3 kΩ beside its 6 kΩ, which makes 2.
+test "the page doesn't ask about a drawing that's off the list, but sure to be right" {
+  tab = open_tab("/")
+  tab.click(css(".to-shelf"))
+  tab.click("Fuse Wire")
+  while not tab.is_disabled("Hint") { click_each(tab, ["Hint", "Take a reading"]) }
+  click_each(tab, ["2 kΩ", "Draw between A and B", "wire", "Draw between B and C"])
+  expect tab.is_visible("Doesn't match the list of parts") and tab.count(css(".ready")) == 1
+  tab.click("Pry off the lid")
+  expect tab.is_visible("Different inside, and just as right!")
+}
+
 test "the lid stays on for someone who thinks better of it" {
   tab = open_tab("/")
   click_each(tab, ["Take a reading", "Draw between A and B"])

@@ -50,5 +50,6 @@ fn warning(about: Doubt) -> Text {
     :nothing_drawn => "You haven't drawn anything."
     :disagrees(count) => "Your drawing disagrees with {count.with_noun("reading", "readings")}."
     :unsettled => "Circuits that behave differently still fit your readings."
+    :unlisted => "Nothing that the list allows behaves like your drawing."
   }
 }
