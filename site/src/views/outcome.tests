@@ -65,6 +65,24 @@ test "an opened tin shows its own parts and currents, and not the drawing's" {
   expect tab.texts(css(".readout")) == ["4/3 mA"] and tab.count(css(".bench .current")) == 3
 }
 
+// In Gunpowder Tea, diodes lead from D to B both by way of A and by way of C.
+test "a drawing that's the tin part for part shows the current taking the same way" {
+  tab = open_tab("/")
+  tab.click(css(".to-shelf"))
+  click_each(tab, ["Gunpowder Tea", "3 kΩ", "Draw between B and D", "diode"])
+  click_each(tab, ["Draw between C and D", "diode from C to D"])
+  click_each(tab, ["Draw between B and C", "diode from B to C"])
+  click_each(tab, ["Draw between A and D", "diode from A to D", "Draw between A and B"])
+  click_each(tab, ["Pry off the lid", "Pry it off", "Put the red clip on D"])
+  expect tab.is_visible("That's it, part for part!")
+  for picture in [".bench", ".graph-paper"] {
+    expect tab.count(css("{picture} .current")) == 2
+    for path in ["M145 80L252 80M308 80L415 80", "M145 80L145 152M145 208L145 280"] {
+      expect tab.count(css("{picture} .current[d='{path}']")) == 1
+    }
+  }
+}
+
 test "the page asks before an empty drawing is judged, even with enough readings" {
   tab = open_tab("/")
   click_each(tab, ["Put the black clip on D", "Take a reading", "Pry off the lid"])
