@@ -41,7 +41,7 @@ It's written in Stet, whose pages are experimental. It has been tried only in Ch
   That one tin may differ from everyone else's, or behave like a batch near it. The next batch is
   the one that everyone gets.
 - Where wires or diodes are side by side, the laws don't say how they share the current. The moving
-  dots show one lawful way.
+  dots show one lawful way, which is the same for the same parts, in the tin or in a drawing.
 
 ## What's proved
 

@@ -2,15 +2,19 @@
 import ../rules/circuit { Branch, Circuit }
 import ../rules/hookup { Hookup }
 import ../rules/solver { network_of, solve }
+import ../rules/wiring { wired }
 import ./layout { route }
 import ./parts { part_length }
 
 data Stream { branch: Branch, milliamps: F64 }
 
 fn streams(circuit: Circuit, hookup: Hookup) -> List<Stream> {
-  flow = solve(network_of(circuit, hookup))
-  List.filled_by(circuit.branches.size, index => Stream {
-    branch: circuit.branches[index],
+  // Among diodes that are side by side, the solver favors the first. So the parts are put in order,
+  // or a drawing that's just like the tin could show the current going another way.
+  ordered = wired(circuit.branches.sorted_by(branch => Int(branch.place)))
+  flow = solve(network_of(ordered, hookup))
+  List.filled_by(ordered.branches.size, index => Stream {
+    branch: ordered.branches[index],
     milliamps: F64(flow.currents[index]) / F64(flow.scale),
   })
 }

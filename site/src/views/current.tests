@@ -1,5 +1,4 @@
 import random
-import ../rules/circuit { Node }
 import ../rules/solver { reading }
 import ../rules/wiring { wired }
 
