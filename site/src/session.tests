@@ -46,6 +46,14 @@ test "readings from two tabs go in one notebook" {
   expect first.texts(css(".meter")) == ["0 mA", "4 mA"]
 }
 
+// A test can't kill its browser. Of the areas, only :unsent is written to the disk at once.
+test "stars that were just won are kept where a crash of the browser can't take them" {
+  tab = open_tab("/")
+  draw_parts(tab, [("2 kΩ", "A and D")])
+  pry_anyway(tab)
+  expect tab.stored(:unsent, "sealed-tin")?.contains(`"best":3`) == true
+}
+
 test "a damaged save starts the shelf again" {
   tab = open_tab("/")
   tab.store(:local, "sealed-tin", `{"tin": "soup"}`)
