@@ -11,7 +11,12 @@ import ./rules/shelf { Tin }
 
 const first_hookup = Hookup { red: :a, black: :b }
 
-live saved = storage.slot("sealed-tin", Progress(), on.outside_change: @history.clear())
+// Older pages saved in :local, where a crash can undo a minute's work. It's read until there's a
+// save in :unsent, and is never written.
+live older = storage.slot("sealed-tin", Progress())
+
+live saved =
+  storage.slot("sealed-tin", @older.value, area: :unsent, on.outside_change: @history.clear())
 
 pub live tin = @saved.value.tin
 pub live entry = @saved.value.entry(@tin)

@@ -118,6 +118,31 @@ test "a saved tin keeps what an older page put in it, and the next batch is ever
   }
 }
 
+test "all of an older page's work is carried over, and doesn't come back over newer work" {
+  tab = open_saved(older_save.replace(`"best":0`, `"best":2`))
+  tab.click(css(".to-shelf"))
+  tab.click("Sardines")
+  tab.click("Take a reading")
+  tab.reload()
+  expect tab.texts(css(".lid .title")) == ["Sardines"] and tab.texts(css(".meter")) == ["12 mA"]
+  tab.click(css(".to-shelf"))
+  tab.click("Peppermints")
+  expect tab.is_visible("BATCH 2") and tab.texts(css(".meter")) == ["4 mA"]
+  expect tab.texts(css(".total")) == ["★ 2 of 36"]
+}
+
+test "work goes on while the storage is full, and is saved once there's room" {
+  tab = open_saved(older_save)
+  tab.set_storage_full(true)
+  tab.click("Take a reading")
+  draw_parts(tab, [("2 kΩ", "A and D")])
+  tab.set_storage_full(false)
+  draw_parts(tab, [("3 kΩ", "B and C")])
+  tab.reload()
+  expect tab.texts(css(".meter")) == ["4 mA", "0 mA"]
+  expect tab.texts(css(".inked text")) == ["2 kΩ", "3 kΩ"]
+}
+
 test "right drawings and wrong ones lead to the same batch" {
   set_time_limit(2m)
   (right, wrong) = (open_tab("/"), open_tab("/", browser: "other"))
