@@ -19,6 +19,16 @@ test "agreeing to pry one batch never opens the next" {
   expect second.is_visible("BATCH 2") and second.count(css(".lid.off")) == 0
 }
 
+test "agreeing to pry on one drawing never has another one judged" {
+  (first, second) = (open_tab("/"), open_tab("/"))
+  draw_parts(first, [("2 kΩ", "A and D")])
+  first.click("Pry off the lid")
+  second.click("Clear")
+  first.click("Pry it off")
+  expect first.count(css(".lid.off")) == 0
+  expect first.is_visible("Another tab has changed your work, so nothing was done.")
+}
+
 test "Undo never carries one tin's drawing to another" {
   tab = open_tab("/")
   draw_parts(tab, [("2 kΩ", "A and B"), ("3 kΩ", "C and D")])
