@@ -29,6 +29,41 @@ test "agreeing to pry on one drawing never has another one judged" {
   expect first.is_visible("Another tab has changed your work, so nothing was done.")
 }
 
+// A tab hears of another's save a little late, or not at all while it's frozen.
+test "no click changes work that its tab hasn't yet shown" {
+  control = each(
+    "Take a reading",
+    "Hint",
+    "Draw between A and B",
+    "Clear",
+    "Undo",
+    "Redo",
+    "Pry it off",
+    "Another of these",
+  )
+  (tab, other) = (open_tab("/"), open_tab("/", browser: "other"))
+  draw_parts(tab, [("2 kΩ", "A and D"), ("2 kΩ", "B and C")])
+  tab.click("Undo")
+  if control == "Pry it off" { tab.click("Pry off the lid") }
+
+  // The other tab has either drawn something else, or gone on to the next batch and drawn the same.
+  is_next_batch = each(false, true)
+  if is_next_batch { pry_and_replace(other, stars: 0) }
+  draw_parts(other, [(if is_next_batch { "2 kΩ" } else { "3 kΩ" }, "A and D")])
+  if control == "Another of these" {
+    for opener in [tab, other] { pry_anyway(opener) }
+  }
+
+  unseen = other.stored(:unsent, "sealed-tin")
+  tab.store(:unsent, "sealed-tin", unseen, is_heard: false)
+  tab.click(control)
+  expect tab.stored(:unsent, "sealed-tin") == unseen
+  expect tab.is_visible("Another tab has changed your work, so nothing was done.")
+  expect tab.texts(css(".small-print, .inked text"))
+    == other.texts(css(".small-print, .inked text"))
+  expect tab.count(css("[aria-label=Undo]:enabled, [aria-label=Redo]:enabled")) == 0
+}
+
 test "Undo never carries one tin's drawing to another" {
   tab = open_tab("/")
   draw_parts(tab, [("2 kΩ", "A and B"), ("3 kΩ", "C and D")])
