@@ -6,7 +6,7 @@ import ./rules/circuit { Circuit, Place }
 import ./rules/deduction { deduce, is_settled, most_telling }
 import ./rules/hookup { Clip, Hookup, Span, Terminal }
 import ./rules/pencil { Tool }
-import ./rules/progress { Progress, Stars }
+import ./rules/progress { Entry, Progress, Stars }
 import ./rules/shelf { Tin }
 
 const first_hookup = Hookup { red: :a, black: :b }
@@ -26,6 +26,11 @@ pub live drawing = @attempt.drawing
 pub live measurements = @attempt.measurements()
 pub live opened = @attempt.opened()
 
+// What a student had in front of them when they chose to do something.
+pub data Seen { tin: Tin, entry: Entry }
+
+pub live seen = Seen { tin: @tin, entry: @entry }
+
 pub live total_stars = @saved.value.total_stars()
 pub fn best_stars(shelved: Tin) -> Stars { @saved.value.entry(shelved).best }
 
@@ -39,6 +44,21 @@ pub live meter = @attempt.meter(@hooked)
 pub var tool = Tool.pencil(:resistor(1))
 pub var history = undo.History<Circuit>.new()
 
+// Every change to a tin goes through here, since another tab may have saved since `earlier`.
+fn change_tin(earlier: Seen, change: pure fn(edit Progress, Tin)) -> ignorable Bool {
+  is_done = @saved.change(it => {
+    if earlier != (Seen { tin: it.tin, entry: it.entry(it.tin) }) { return false }
+    change(edit it, earlier.tin)
+    true
+  })
+
+  if not is_done {
+    toasts.show("Another tab has changed your work, so nothing was done.")
+  }
+
+  is_done
+}
+
 pub fn hook_up(hookup: Hookup) { @hooked = hookup }
 
 pub fn move_clip(clip: Clip, terminal: Terminal) { @hooked = @hooked.moving(clip, terminal) }
@@ -51,15 +71,16 @@ pub fn toggle_lead(span: Span) {
 }
 
 pub fn measure() {
-  (chosen, hookup) = (@tin, @hooked)
-  @saved.change(it => it.work_on(chosen, work => work.measure(hookup)))
+  hookup = @hooked
+  change_tin(@seen, (it, chosen) => it.work_on(chosen, work => work.measure(hookup)))
 }
 
 // Sets up the most telling hookup, and leaves the student to read it.
 pub fn take_hint() {
-  @hooked = most_telling(@deduced.suspects) else return
-  chosen = @tin
-  @saved.change(it => it.work_on(chosen, work => work.take_hint()))
+  hint = most_telling(@deduced.suspects) else return
+  if change_tin(@seen, (it, chosen) => it.work_on(chosen, work => work.take_hint())) {
+    @hooked = hint
+  }
 }
 
 pub fn choose_tool(chosen: Tool) { @tool = chosen }
@@ -84,21 +105,17 @@ pub fn redo_drawing() {
 }
 
 fn save_drawing(circuit: Circuit) {
-  chosen = @tin
-  @saved.change(it => it.work_on(chosen, work => work.draw(circuit)))
+  change_tin(@seen, (it, chosen) => it.work_on(chosen, work => work.draw(circuit)))
 }
 
-pub fn pry() {
-  chosen = @tin
-  @saved.change(it => it.work_on(chosen, work => work.pry()))
+pub fn pry(agreed: Seen) {
+  if not change_tin(agreed, (it, chosen) => it.work_on(chosen, work => work.pry())) { return }
   @history.clear()
   if @opened?.verdict is some(:exposed(hookup)) { @hooked = hookup }
 }
 
 pub fn take_fresh_tin() {
-  chosen = @tin
-  @saved.change(it => it.replace(chosen))
-  @hooked = first_hookup
+  if change_tin(@seen, (it, chosen) => it.replace(chosen)) { @hooked = first_hookup }
 }
 
 pub fn choose_tin(chosen: Tin) {

@@ -29,8 +29,8 @@ pub view PryBar() {
 
 // Prying can't be undone, so this asks first if the drawing is bound to be wrong, or is a guess.
 fn pry() {
+  asked_about = session.seen
   if @doubt is some(doubt) {
-    asked_about = (session.tin, session.entry.batch)
     is_sure = await dialog.confirm(
       "Pry it off anyway?",
       detail: "{warning(doubt)} The lid won't go back on.",
@@ -38,11 +38,10 @@ fn pry() {
       decline: "Keep working",
     )
 
-    // Another tab may have changed tins while the question was up.
-    if not is_sure or asked_about != (session.tin, session.entry.batch) { return }
+    if not is_sure { return }
   }
 
-  session.pry()
+  session.pry(asked_about)
 }
 
 fn warning(about: Doubt) -> Text {
