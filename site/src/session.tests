@@ -106,6 +106,25 @@ test "a damaged save starts the shelf again" {
   expect tab.texts(css(".lid .title")) == ["Peppermints"]
 }
 
+test "one tin that can't be read doesn't cost the stars on the others" {
+  tab = open_tab("/")
+  draw_parts(tab, [("2 kΩ", "A and D")])
+  pry_anyway(tab)
+  tab.click("Next: Fish Hooks")
+  tab.click("Take a reading")
+  tab.reload()
+  expect not tab.is_visible("Some of your saved work couldn't be read.")
+  damaged = (tab.stored(:unsent, "sealed-tin") else "").replace("diode", "transistor")
+  tab.store(:unsent, "sealed-tin", damaged)
+  tab.reload()
+  expect tab.texts(css(".total, .tally")) == ["★ 3 of 36", "0 readings · par 7"]
+  expect tab.is_visible("Some of your saved work couldn't be read.")
+
+  // The next save leaves a copy, from which the rest could be recovered by hand.
+  tab.click("Take a reading")
+  expect tab.stored_keys(:unsent).any(key => tab.stored(:unsent, key) == damaged)
+}
+
 fn pry_anyway(tab: BrowserTab) {
   tab.click("Pry off the lid")
   tab.click("Pry it off")
