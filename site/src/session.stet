@@ -6,17 +6,17 @@ import ./rules/circuit { Circuit, Place }
 import ./rules/deduction { deduce, is_settled, most_telling }
 import ./rules/hookup { Clip, Hookup, Span, Terminal }
 import ./rules/pencil { Tool }
-import ./rules/progress { Entry, Progress, Stars }
+import ./rules/progress { Entry, Progress, Stars, read_save }
 import ./rules/shelf { Tin }
 
 const first_hookup = Hookup { red: :a, black: :b }
 
 // Older pages saved in :local, where a crash can undo a minute's work. It's read until there's a
 // save in :unsent, and is never written.
-live older = storage.slot("sealed-tin", Progress())
+live older = storage.slot("sealed-tin", Progress(), from_text: read_save)
 
 live saved =
-  storage.slot("sealed-tin", @older.value, area: :unsent, on.outside_change: @history.clear())
+  storage.slot("sealed-tin", @older.value, from_text: read_save, area: :unsent, on.outside_change: @history.clear())
 
 pub live tin = @saved.value.tin
 pub live entry = @saved.value.entry(@tin)

@@ -71,6 +71,8 @@ pub fn Progress.new() -> Progress {
   Progress {}
 }
 
+pub fn read_save(text: Str) -> Progress? { json.try_decode<Progress>(text) }
+
 pub fn Progress.entry(self, tin: Tin) -> Entry {
   // Saved work comes back as it is, and a tin that hasn't been touched is a sealed batch 1.
   claim if @entries.get(tin) is some(saved) {

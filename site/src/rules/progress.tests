@@ -49,6 +49,43 @@ test "a save that holds an impossible circuit, hookup or score isn't read" {
   }
 }
 
+type Damage = intact | unknown_tin | bad_part | bad_hookup | bad_stars | missing_field | not_a_pair
+
+fn Damage.done_to(self, entry: Str) -> Text {
+  match self {
+    :intact => copy entry
+    :unknown_tin => entry.replace(`["`, `["new_`)
+    :bad_part => entry.replace(`"resistor":`, `"resistor":1`)
+    :bad_hookup => entry.replace(`"black":"b"`, `"black":"a"`)
+    :bad_stars => entry.replace(`"best":3`, `"best":4`)
+    :missing_field => entry.replace(`"contents"`, `"stuffing"`)
+    :not_a_pair => "null"
+  }
+}
+
+test "a save gives back all the work on each tin that can be read, and none on the others" (
+  damages: [Damage; 3],
+  is_chosen_tin_known: Bool,
+) {
+  tins = [Tin.peppermints, :mustard, :pear_drops]
+  var progress = Progress(), entries = List<Text>()
+  for index, tin in tins {
+    progress.work_on(tin, it => it.measure(useful_hookups[0]))
+    progress.work_on(tin, it => it.draw(tin.contents(1)))
+    progress.work_on(tin, it => it.pry())
+    entries.push(damages[index].done_to(json.encode((tin, progress.entry(tin)))))
+  }
+
+  chosen = if is_chosen_tin_known { "mustard" } else { "soup" }
+  found =
+    read_save(`{"tin":"` + chosen + `","entries":[` + entries.join(",") + "]}") else Progress()
+  expect found.tin == (if is_chosen_tin_known { Tin.mustard } else { :peppermints })
+  for index, tin in tins {
+    expected = if damages[index] == :intact { progress.entry(tin) } else { Progress().entry(tin) }
+    expect found.entry(tin) == expected
+  }
+}
+
 type Count = Int where 0 <= it <= 9
 
 // To measure is to read the first few useful hookups, and a wrong drawing is an empty one.
