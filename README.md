@@ -40,6 +40,10 @@ It's written in Stet, whose pages are experimental. It has been tried only in Ch
 - A tin in your saved work keeps its contents, readings and drawing, even if an older page filled it.
   That one tin may differ from everyone else's, or behave like a batch near it. The next batch is
   the one that everyone gets.
+- Work is saved as it's done, and outlasts a crash of the browser. If a tin's saved work can't be
+  read, that tin starts again, the others are kept, and the page says so.
+- All tabs show the same tin. A click on work that another tab has just changed does nothing, and
+  says so.
 - Where wires or diodes are side by side, the laws don't say how they share the current. The moving
   dots show one lawful way, which is the same for the same parts, in the tin or in a drawing.
 
@@ -82,8 +86,8 @@ passes the rules the right tin and hookup, and shows what they return, is only t
 - There are no stars unless the lid is off and the drawing is right. Then there are three, less one
   for going over par and one for taking a hint.
 - A tin's best never falls, even when it's swapped for the next batch, and rises only to the stars
-  that have been earned. The total is the sum of the bests. A saved best is taken on trust, and a
-  save that can't be read starts the shelf again.
+  that have been earned. The total is the sum of the bests. A saved best is taken on trust, and is
+  lost if that tin's saved work can't be read.
 - Measuring, drawing, taking a hint and prying never change what's in the tin, its batch, or the
   work on any other tin. Once the lid is off, they don't change the work on that one either. That
   the shelf does record each of them on a sealed tin is only tested.
@@ -109,7 +113,8 @@ that return.
 - That batch 1 of each tin is in its listing and has no part that can't be detected, and that
   batches never run out.
 - Par and the choice of hints, by playing out every circuit that each tin's list allows.
-- Recording and saving work, against a plain model of two tins.
+- Recording and saving work, against a plain model of two tins, and reading a damaged save. That
+  work outlasts a crash was tried by hand.
 - All that the page shows and does, including the drawing tools, Undo, the questions before prying,
   dragging, touch, the keys, two tabs and a phone's width.
 

@@ -6,17 +6,30 @@ import ./rules/circuit { Circuit, Place }
 import ./rules/deduction { deduce, is_settled, most_telling }
 import ./rules/hookup { Clip, Hookup, Span, Terminal }
 import ./rules/pencil { Tool }
-import ./rules/progress { Entry, Progress, Stars, read_save }
+import ./rules/progress { Entry, Progress, Stars, is_damaged, read_save }
 import ./rules/shelf { Tin }
 
 const first_hookup = Hookup { red: :a, black: :b }
+const save_key = "sealed-tin"
 
 // Older pages saved in :local, where a crash can undo a minute's work. It's read until there's a
 // save in :unsent, and is never written.
-live older = storage.slot("sealed-tin", Progress(), from_text: read_save)
+live older = storage.slot(save_key, Progress(), from_text: read_save)
 
-live saved =
-  storage.slot("sealed-tin", @older.value, from_text: read_save, area: :unsent, on.outside_change: @history.clear())
+live saved = storage.slot(
+  save_key,
+  @older.value,
+  from_text: read_save,
+  area: :unsent,
+  on.outside_change: @history.clear(),
+)
+
+task warn_of_damage {
+  save = Storage.get(:unsent, save_key) else Storage.get(:local, save_key) else return
+  if is_damaged(save) {
+    toasts.show("Some of your saved work couldn't be read.", kind: :warning, duration: 0s)
+  }
+}
 
 pub live tin = @saved.value.tin
 pub live entry = @saved.value.entry(@tin)

@@ -99,11 +99,12 @@ test "stars that were just won are kept where a crash of the browser can't take 
   expect tab.stored(:unsent, "sealed-tin")?.contains(`"best":3`) == true
 }
 
-test "a damaged save starts the shelf again" {
+test "a save with nothing that can be read starts the shelf again, and says so" {
   tab = open_tab("/")
   tab.store(:local, "sealed-tin", `{"tin": "soup"}`)
   tab.reload()
   expect tab.texts(css(".lid .title")) == ["Peppermints"]
+  expect tab.is_visible("Some of your saved work couldn't be read.")
 }
 
 test "one tin that can't be read doesn't cost the stars on the others" {

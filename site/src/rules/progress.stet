@@ -71,7 +71,22 @@ pub fn Progress.new() -> Progress {
   Progress {}
 }
 
-pub fn read_save(text: Str) -> Progress? { json.try_decode<Progress>(text) }
+pub fn is_damaged(save: Str) -> Bool { json.try_decode<Progress>(save) is none }
+
+// A tin that can't be read starts again, and doesn't take the others with it.
+pub fn read_save(save: Str) -> Progress? {
+  if json.try_decode<Progress>(save) is some(whole) { return whole }
+  document = json.parse(save) catch _ { return none }
+  var progress = Progress()
+  if json.try_decode<Tin>(document.at("tin").json()) is some(tin) { progress.tin = tin }
+  for item in try document.at("entries").as_list() {
+    // It's read as a save of its own, since only a whole save has its older layouts upgraded.
+    alone = json.try_decode<Progress>(`{"entries":[` + item.json() + "]}") else continue
+    for tin, entry in alone.entries { progress.entries[tin] = entry }
+  }
+
+  progress
+}
 
 pub fn Progress.entry(self, tin: Tin) -> Entry {
   // Saved work comes back as it is, and a tin that hasn't been touched is a sealed batch 1.
