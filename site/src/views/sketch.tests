@@ -1,4 +1,5 @@
 import test_tabs { BrowserTab, css, open_tab }
+import ../rules/circuit { Node }
 
 with test_tabs
 
@@ -18,6 +19,25 @@ test "a second click turns a diode round" {
   tab.click("diode from B to C")
   expect tab.attribute(css(".inked .part"), "transform") == "translate(415 180) rotate(270.0)"
   expect tab.is_visible("diode from C to B")
+}
+
+test "a click on a line draws there, but one on a terminal or the tag changes nothing" {
+  tab = open_tab("/")
+  tab.click(css(".to-shelf"))
+  tab.click("Star Anise")
+  click_sheet(tab, 145.0, 120.0)
+  expect tab.count(css(".inked")) == 1 and tab.is_visible("1 kΩ between A and D")
+  for node in Node.all {
+    click_sheet(tab, position(node).x, position(node).y)
+    expect tab.count(css(".inked")) == 1 and tab.is_visible("1 kΩ between A and D")
+  }
+}
+
+fn click_sheet(tab: BrowserTab, x: F64, y: F64) {
+  scale = tab.bounding_box(css(".graph-paper")).width / plan_width
+  tab.point_at(css(".graph-paper"), x * scale, y * scale)
+  tab.pointer_down()
+  tab.pointer_up()
 }
 
 test "clearing can be undone, and the drawing outlasts a reload" {
