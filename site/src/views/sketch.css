@@ -40,6 +40,10 @@ text { fill: currentColor; font-size: 17px; font-weight: bold }
 .note { fill: #5b6684; font: italic 18px var(--font-heading) }
 
 .reach { fill: none; stroke: transparent; stroke-width: 22; pointer-events: stroke; cursor: pointer }
+
+/* Several places meet at a joint, so a click there mustn't reach any of them. */
+.ring, .tag { pointer-events: all }
+
 .vacancy { fill: none; stroke: #8f9ab5; stroke-width: 1.5 }
 .guide { stroke-dasharray: 3 6 }
 .halo { fill: none; stroke: #fffdf6; stroke-width: 13 }

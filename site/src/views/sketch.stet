@@ -95,7 +95,7 @@ view Sheet() {
       for terminal in terminals { <Ring terminal={terminal}/> }
       if has_tag {
         <g transform="translate({position(:tag).text()})">
-          <circle r="8" fill="currentColor"/><text class="note" y="-26">"tag"</text>
+          <circle class="tag" r="8" fill="currentColor"/><text class="note" y="-26">"tag"</text>
         </g>
       }
     </svg>
