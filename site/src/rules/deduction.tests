@@ -1,3 +1,4 @@
+import ./circuit { Branch }
 import ./wiring { diode, resistor, wire, wired }
 import ./stock { Stock }
 
@@ -24,6 +25,16 @@ test "suspects that differ only in looks are settled" {
 test "a hint uses both leads to search four places at once" {
   hint = most_telling(one_resistor.circuits()) else panic("nothing is settled yet")
   expect one_resistor.circuits().count(circuit => reading(circuit, hint).top > 0) == 4 * 2
+}
+
+// Par is played out along the hints' own path, but a student may ask for one at any point.
+test "a hint always tells two of the suspects apart" (branches: List<[Branch; 3]>, crowd: u8) {
+  varied = branches.map(it => wired(it))
+  suspects = List.filled(crowd, wired([wire(:ab)])) + varied
+  match most_telling(suspects) {
+    some(hint) => expect Set.of(suspects.map(it => reading(it, hint))).size > 1
+    none => expect suspects.all(it => judge(suspects[0], it) == :accepted)
+  }
 }
 
 test "a hint finds the odd one out, even if the sample misses it" {
