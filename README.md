@@ -62,8 +62,8 @@ passes the rules the right tin and hookup, and shows what they return, is only t
 - Two hookups count as alike just when they make the same connections, and then they read alike.
   One counts as a short just when the spare leads join its clips. Every other hookup is like one of
   the useful ones, so circuits that agree on those agree on them all.
-- While the lid is on, the meter answers only for a hookup that's like one that has been counted,
-  and shows just what that one did.
+- While the lid is on, the meter answers just when a hookup is like one that has been counted, and
+  shows what that one did. Such a hookup isn't counted again, and any other is.
 
 **The notebook and the verdict**
 
@@ -78,7 +78,8 @@ passes the rules the right tin and hookup, and shows what they return, is only t
   such a drawing is accepted, whatever its parts.
 - A drawing is accepted just when every hookup gives the same reading for it as for the tin, and
   the hookup that's chosen for a wrong one gives two different readings.
-- A tin gives up its contents only once it's open, and they're just what it holds.
+- There's a verdict, and a list of what's inside, just when the tin is open, and the list is just
+  what it holds. That the page shows neither any sooner is only tested.
 - No circuit has two parts between the same pair.
 
 **Stars and the shelf**
@@ -89,8 +90,8 @@ passes the rules the right tin and hookup, and shows what they return, is only t
   that have been earned. The total is the sum of the bests. A saved best is taken on trust, and is
   lost if that tin's saved work can't be read.
 - Measuring, drawing, taking a hint and prying never change what's in the tin, its batch, or the
-  work on any other tin. Once the lid is off, they don't change the work on that one either. That
-  the shelf does record each of them on a sealed tin is only tested.
+  work on any other tin. They never take back a reading or a hint, and once the lid is off they
+  change nothing. That the shelf does record each of them on a sealed tin is only tested.
 - Swapping an opened tin gives the next batch, which depends only on the tin and the batch's number.
   It never replaces a sealed tin, or touches the work on another.
 
@@ -110,13 +111,16 @@ that return.
   of nearly ideal parts.
 - That a tin's listing has each circuit that its list of parts allows, once, and no others. All
   twelve are compared with a plain listing.
+- That a circuit reads the same in whatever order its parts were drawn. "Any listed circuit", above,
+  rests on that.
 - That batch 1 of each tin is in its listing and has no part that can't be detected, and that
   batches never run out.
-- Par and the choice of hints, by playing out every circuit that each tin's list allows.
+- Par and the choice of hints, by playing out every circuit that each tin's list allows. That a
+  hint always rules something out is also tested on generated circuits.
 - Recording and saving work, against a plain model of two tins, and reading a damaged save. That
   work outlasts a crash was tried by hand.
 - All that the page shows and does, including the drawing tools, Undo, the questions before prying,
-  dragging, touch, the keys, two tabs and a phone's width.
+  the moving dots, dragging, touch, the keys, two tabs and a phone's width.
 
 A save is checked as it's read, for an impossible part, hookup or number of stars, and for two parts
 in one place.

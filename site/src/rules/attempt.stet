@@ -9,7 +9,7 @@ import ./proofs/alike { alike_hookups_read_alike }
 import ./solver { reading }
 
 pub type Attempt {
-  // This is private, so the page can learn of it only by measuring or by prying.
+  // This is private, so that the page doesn't show it by mistake before the lid is off.
   contents: Circuit,
   pub readonly tried: List<Hookup> = [],
   pub readonly drawing: Circuit = Circuit(),
@@ -21,7 +21,17 @@ pub type Attempt {
     identical(@contents, old @contents) and (if old @is_open { identical(self, old self) })
   }
 
+  // Nor can any work win back a star that has been spent.
+  claim every method { keeps_the_count(old self, self) }
+
 pub Attempt is Json
+
+// Every reading that was counted still is, and so is a hint.
+pub spec fn keeps_the_count(earlier: Attempt, later: Attempt) -> Bool {
+  earlier.tried.size <= later.tried.size
+    and (every index, hookup in earlier.tried { later.tried[index] == hookup })
+    and (later.took_hint or not earlier.took_hint)
+}
 
 // What's really in the tin, for other modules' claims. No code can call this.
 pub spec fn Attempt.inside(self) -> Circuit { @contents }
@@ -34,6 +44,8 @@ pub fn Attempt.new(take contents: Circuit) -> Attempt {
 }
 
 pub fn Attempt.has_tried(self, hookup: Hookup) -> Bool {
+  claim result == (any counted in @tried { are_alike(counted, hookup) })
+
   @tried.any(tried => tried.is_like(hookup))
 }
 

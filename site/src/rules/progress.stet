@@ -1,6 +1,6 @@
 // All that's kept between visits: the work on each tin, and the best score for each.
 import json { Json }
-import ./attempt { Attempt }
+import ./attempt { Attempt, keeps_the_count }
 import ./hookup { Hookup }
 import ./shelf { Tin }
 import ./solver { reading }
@@ -118,6 +118,7 @@ pub fn Progress.work_on(edit self, tin: Tin, change: pure fn(edit Attempt)) {
   claim @entry(tin).batch == earlier.batch
   claim identical(@entry(tin).attempt.inside(), earlier.attempt.inside())
   claim if earlier.attempt.is_open { identical(@entry(tin).attempt, earlier.attempt) }
+  claim keeps_the_count(earlier.attempt, @entry(tin).attempt)
 
   var entry = @entry(tin)
   change(edit entry.attempt)
