@@ -86,6 +86,17 @@ test "a save gives back all the work on each tin that can be read, and none on t
   }
 }
 
+// `stet test --for` damages this sample.
+const sample_save = `{"tin":"fish_hooks","entries":[["peppermints",{"batch":1,"attempt":{`
+  + `"contents":{"branches":[{"place":"ad","part":{"resistor":2},"is_reversed":false}]},`
+  + `"tried":[{"red":"a","black":"d"}],`
+  + `"drawing":{"branches":[{"place":"ad","part":{"resistor":2},"is_reversed":false}]},`
+  + `"took_hint":false,"is_open":true},"best":3}]]}`
+
+test "a sound save is read whole" {
+  expect not is_damaged(sample_save) and read_save(sample_save)?.total_stars() == 3
+}
+
 type Count = Int where 0 <= it <= 9
 
 // To measure is to read the first few useful hookups, and a wrong drawing is an empty one.
