@@ -18,6 +18,17 @@ opened tin can be swapped for a fresh batch. Your work is kept in the browser.
 
 It's written in Stet, whose pages are experimental. It has been tried only in Chromium.
 
+## Open questions
+
+The spec doesn't settle these. Each says what the page does today.
+
+- Should Hint show its price on the button? Only its tooltip and the help say that it costs a star,
+  so a finger spends one with no warning.
+- Should a short count as a reading? It does, though the page says that it tells you nothing.
+- Should the notebook turn to its newest line? From the 26th reading on, that's on a later page.
+- Is ten batches a long enough wait for a circuit to come back? Five of Peppermints' batches 11 to
+  20 repeat the one ten before, though it has 18 circuits.
+
 ## The rules
 
 - Parts are ideal. A wire has no resistance, a resistor has 1, 2, 3 or 6 kΩ, and a diode is a wire
