@@ -11,12 +11,11 @@ pub fn count_unexplained(drawing: Circuit, notebook: [Measurement]) -> Int {
 
 // The suspects are the listed circuits that explain the notebook.
 pub fn doubt_about(drawing: Circuit, notebook: [Measurement], suspects: [Circuit]) -> Doubt? {
-  claim (result is none) == (
-    not drawing.branches.is_empty()
+  claim (result is none)
+    == (not drawing.branches.is_empty()
       and (every taken in notebook { explains(drawing, taken) })
       and not suspects.is_empty()
-      and (every suspect in suspects { behave_alike(suspect, drawing) })
-  )
+      and (every suspect in suspects { behave_alike(suspect, drawing) }))
 
   if drawing.branches.is_empty() { return :nothing_drawn }
   unexplained = count_unexplained(drawing, notebook)
@@ -38,7 +37,7 @@ pub proof fn no_doubt_means_right(
   require listed.any(it => behave_alike(it, contents))
   require every taken in notebook { explains(contents, taken) }
   claim if deduce(listed, notebook) returns deduced
-    and doubt_about(drawing, notebook, deduced.suspects) is none {
+      and doubt_about(drawing, notebook, deduced.suspects) is none {
     judge(contents, drawing) == :accepted
   }
 }
