@@ -154,6 +154,23 @@ test "par itself earns the star, and one more reading doesn't" {
   expect tab.texts(css(".total")) == [if count == 5 { "★ 3 of 36" } else { "★ 2 of 36" }]
 }
 
+test "a short on the way to par doesn't cost a star" {
+  tab = open_tab("/")
+  tab.click("Bridge A–B")
+  tab.press("r")
+  tab.click("Bridge A–B")
+  for (red, black) in [("A", "B"), ("A", "C"), ("B", "C"), ("B", "D"), ("A", "D")] {
+    click_each(tab, ["Put the red clip on {red}", "Put the black clip on {black}"])
+    tab.click("Take a reading")
+  }
+
+  click_each(tab, ["2 kΩ", "Draw between A and D", "Pry off the lid"])
+  expect tab.texts(css(".earned")) == ["Solved", "Within par", "No hints"]
+  expect tab.texts(css(".total, .tally")) == ["★ 3 of 36", "5 readings · par 5"]
+  expect tab.texts(css(".meter")) == ["0 mA", "0 mA", "0 mA", "0 mA", "4 mA"]
+  expect tab.texts(css(".left")) == ["15", "12", "9", "6", "1"]
+}
+
 test "the answer that was just shown earns nothing on the next batch" {
   tab = open_tab("/")
   click_each(tab, ["Pry off the lid", "Pry it off"])
