@@ -24,6 +24,9 @@ pub type Attempt {
   // Nor can any work win back a star that has been spent.
   claim every method { keeps_the_count(old self, self) }
 
+  // No work spends a reading on a short. A save may still hold one that an older page counted.
+  claim every method { counts_no_new_short(old self, self) }
+
 pub Attempt is Json
 
 // Every reading that was counted still is, and so is a hint.
@@ -31,6 +34,12 @@ pub spec fn keeps_the_count(earlier: Attempt, later: Attempt) -> Bool {
   earlier.tried.size <= later.tried.size
     and (every index, hookup in earlier.tried { later.tried[index] == hookup })
     and (later.took_hint or not earlier.took_hint)
+}
+
+pub spec fn counts_no_new_short(earlier: Attempt, later: Attempt) -> Bool {
+  every index, hookup in later.tried {
+    index < earlier.tried.size or not hookup.joins(hookup.red, hookup.black)
+  }
 }
 
 // What's really in the tin, for other modules' claims. No code can call this.

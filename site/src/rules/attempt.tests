@@ -1,4 +1,6 @@
-import ./wiring { resistor, wired }
+import ./circuit { Place }
+import ./hookup { every_hookup }
+import ./wiring { resistor, wire, wired }
 
 const inside = wired([resistor(:ab, 2)])
 const bridged = Hookup { red: :a, black: :b, yellow: :ac }
@@ -10,6 +12,19 @@ test "the meter is blank until a reading is taken, which is counted once" {
   attempt.measure(bridged.moving(:red, :c))
   expect attempt.measurements() == [Measurement { hookup: bridged, milliamps: Fraction(4, 1) }]
   expect attempt.meter(bridged) == Fraction(4, 1) and attempt.meter(bridged.reversed()) is none
+}
+
+// No tin passes less current than an empty one, or more than one that's all wires.
+test "a first reading is counted just when it could tell two tins apart" {
+  (empty, solid) = (Circuit(), wired(Place.all.map(place => wire(place))))
+  for hookup in every_hookup() {
+    is_telling = reading(empty, hookup) != reading(solid, hookup)
+    for contents in [empty, inside, solid] {
+      var attempt = Attempt(contents)
+      attempt.measure(hookup)
+      expect attempt.tried.size == (if is_telling { 1 } else { 0 })
+    }
+  }
 }
 
 test "once the lid is off, the verdict stands and readings are free" {

@@ -1,6 +1,6 @@
 // All that's kept between visits: the work on each tin, and the best score for each.
 import json { Json }
-import ./attempt { Attempt, keeps_the_count }
+import ./attempt { Attempt, counts_no_new_short, keeps_the_count }
 import ./hookup { Hookup }
 import ./shelf { Tin }
 import ./solver { reading }
@@ -113,12 +113,13 @@ pub fn Progress.work_on(edit self, tin: Tin, change: pure fn(edit Attempt)) {
   claim @tin == old @tin
   claim every other: Tin { other == tin or identical(@entry(other), old @entry(other)) }
 
-  // No change that the page passes refills the tin, or goes back on an opened one.
+  // No change that the page passes refills the tin, goes back on an opened one, or counts a short.
   spec earlier = old @entry(tin)
   claim @entry(tin).batch == earlier.batch
   claim identical(@entry(tin).attempt.inside(), earlier.attempt.inside())
   claim if earlier.attempt.is_open { identical(@entry(tin).attempt, earlier.attempt) }
   claim keeps_the_count(earlier.attempt, @entry(tin).attempt)
+  claim counts_no_new_short(earlier.attempt, @entry(tin).attempt)
 
   var entry = @entry(tin)
   change(edit entry.attempt)
