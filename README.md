@@ -24,7 +24,6 @@ The spec doesn't settle these. Each says what the page does today.
 
 - Should Hint show its price on the button? Only its tooltip and the help say that it costs a star,
   so a finger spends one with no warning.
-- Should a short count as a reading? It does, though the page says that it tells you nothing.
 - Should the notebook turn to its newest line? From the 26th reading on, that's on a later page.
 - Is ten batches a long enough wait for a circuit to come back? Five of Peppermints' batches 11 to
   20 repeat the one ten before, though it has 18 circuits.
@@ -39,6 +38,10 @@ The spec doesn't settle these. Each says what the page does today.
   milliamps as an exact fraction.
 - A hookup is the two clips on different terminals, and up to two spare leads. One that makes the
   same connections as an earlier reading isn't counted again.
+- A short is a hookup whose spare leads, one or both, join the two clips. It's free: the meter shows
+  12 mA at once, and there's no reading to take. A hookup that reads 12 mA because of a wire or a
+  diode in the tin is no short. A short that an older page saved keeps its line, and still counts.
+- While the lid is on, the meter gives away nothing about the tin that a counted reading hasn't.
 - A drawing is right if it reads the same as the tin for every hookup, even with parts that aren't
   on the list. A wrong one is shown a hookup that exposes it.
 - Prying is final, whether the drawing is right or wrong. The page asks first, unless the readings
@@ -73,8 +76,10 @@ passes the rules the right tin and hookup, and shows what they return, is only t
 - Two hookups count as alike just when they make the same connections, and then they read alike.
   One counts as a short just when the spare leads join its clips. Every other hookup is like one of
   the useful ones, so circuits that agree on those agree on them all.
-- While the lid is on, the meter answers just when a hookup is like one that has been counted, and
-  shows what that one did. Such a hookup isn't counted again, and any other is.
+- While the lid is on, the meter answers just for a short, with 12 mA, and for a hookup like one that
+  has been counted, with what that one showed. Measuring either changes nothing, and any other
+  hookup is counted. No work on a tin adds a short to its readings.
+- If two sealed tins have the same notebook, the meter does the same for both on every hookup.
 
 **The notebook and the verdict**
 

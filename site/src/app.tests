@@ -20,8 +20,43 @@ test "a short is harmless, and a third spare lead is refused" {
   tab = open_tab("/")
   for span in ["A–C", "B–C", "C–D"] { tab.click("Bridge {span}") }
   expect tab.is_visible("Both spare leads are in use. Take one off first.")
-  tab.click("Take a reading")
   expect tab.texts(css(".readout")) == ["12 mA"]
+}
+
+test "a short shows at once, and can't be counted, whether it takes one lead or both" {
+  (tab, bridged) = (open_tab("/"), each("A–B", "A–C B–C").words().list())
+  for span in bridged { tab.click("Bridge {span}") }
+  expect tab.texts(css(".readout")) == ["12 mA"] and tab.is_disabled("Take a reading")
+  expect tab.is_visible(
+    "The spare leads short the battery. That's harmless, but tells you nothing."
+  )
+  tab.press("r")
+  expect tab.count(css(".meter")) == 0
+  expect tab.texts(css(".tally, .suspects p"))
+    == ["0 readings · par 5", "18 of 18 ways to wire the list still fit."]
+  tab.click("Bridge {bridged[bridged.size - 1]}")
+  expect tab.texts(css(".readout")) == ["not read yet"] and tab.is_enabled("Take a reading")
+}
+
+// Fuse Wire has a wire between B and C.
+test "a wire in the tin is no short, so it has to be read, and counts" {
+  tab = open_tab("/")
+  tab.click(css(".to-shelf"))
+  for target in ["Fuse Wire", "Put the black clip on C", "Put the red clip on B"] {
+    tab.click(target)
+  }
+
+  expect tab.texts(css(".readout")) == ["not read yet"]
+  tab.click("Take a reading")
+  expect tab.texts(css(".readout, .meter, .likeness")) == ["12 mA", "12 mA", "like a wire"]
+  expect tab.texts(css(".tally, .suspects p"))
+    == ["1 reading · par 6", "60 of 480 ways to wire the list still fit."]
+}
+
+test "the help says that shorts are free" {
+  tab = open_tab("/")
+  tab.click("How it works")
+  expect tab.has_text(css("dialog"), "Shorts are free")
 }
 
 test "the keys do what the help says, but not while it's open" {

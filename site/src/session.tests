@@ -196,6 +196,40 @@ test "all of an older page's work is carried over, and doesn't come back over ne
   expect tab.texts(css(".total")) == ["★ 2 of 36"]
 }
 
+// A page that counted shorts wrote this, after +A −B bridging A–B, and then +A −D.
+const save_with_a_short = `{"tin":"peppermints","entries":[["peppermints",{"batch":1,"attempt":{`
+  + `"contents":{"branches":[{"place":"ad","part":{"resistor":2},"is_reversed":false}]},`
+  + `"tried":[{"red":"a","black":"b","yellow":"ab"},{"red":"a","black":"d"}],`
+  + `"drawing":{"branches":[]},"took_hint":false,"is_open":false},"best":0}]]}`
+
+test "a saved short keeps its line and still counts, but a new one doesn't" {
+  tab = open_tab("/")
+  tab.store(:unsent, "sealed-tin", save_with_a_short)
+  tab.reload()
+  notebook: List<Text> = ["2 readings · par 5", "12 mA", "18", "4 mA", "1"]
+  expect tab.texts(css(".tally, .meter, .left")) == notebook
+  for target in ["Put the red clip on C", "Put the black clip on D", "Bridge C–D"] {
+    tab.click(target)
+  }
+
+  tab.press("r")
+  expect tab.texts(css(".tally, .meter, .left")) == notebook
+  expect tab.stored(:unsent, "sealed-tin") == save_with_a_short
+}
+
+test "a saved short still counts against par" {
+  tab = open_saved(save_with_a_short)
+  for span in ["A–C", "B–C", "B–D", "C–D"] {
+    for target in ["Bridge {span}", "Take a reading", "Bridge {span}"] { tab.click(target) }
+  }
+
+  draw_parts(tab, [("2 kΩ", "A and D")])
+  tab.click("Pry off the lid")
+  tab.reload()
+  expect tab.texts(css(".stars li")) == ["Solved", "Over par", "No hints"]
+  expect tab.texts(css(".total, .tally")) == ["★ 2 of 36", "6 readings · par 5"]
+}
+
 test "work goes on while the storage is full, and is saved once there's room" {
   tab = open_saved(older_save)
   tab.set_storage_full(true)

@@ -5,7 +5,7 @@ import ./deduction { Measurement, explains }
 import ./fraction { Fraction }
 import ./hookup { Hookup, are_alike }
 import ./judge { Verdict, judge }
-import ./proofs/alike { alike_hookups_read_alike }
+import ./proofs/alike { a_short_says_nothing, alike_hookups_read_alike }
 import ./solver { reading }
 
 pub type Attempt {
@@ -58,32 +58,54 @@ pub fn Attempt.has_tried(self, hookup: Hookup) -> Bool {
   @tried.any(tried => tried.is_like(hookup))
 }
 
-// It costs nothing to repeat a hookup, or to measure an open tin.
+// It costs nothing to measure an open tin, to repeat a hookup, or to make a short.
+fn Attempt.is_free(self, hookup: Hookup) -> Bool {
+  claim result == (@is_open or @has_tried(hookup) or hookup.joins(hookup.red, hookup.black))
+
+  @is_open or @has_tried(hookup) or hookup.is_short()
+}
+
 pub fn Attempt.measure(edit self, hookup: Hookup) {
-  spec is_free = old @is_open or old @has_tried(hookup)
-  claim @tried == (if is_free { old @tried } else { old @tried + [hookup] })
+  claim @tried == (if old @is_free(hookup) { old @tried } else { old @tried + [hookup] })
   claim identical(self, Attempt { ..old self, tried: @tried })
 
-  if not @is_open and not @has_tried(hookup) { @tried.push(hookup) }
+  if not @is_free(hookup) { @tried.push(hookup) }
 }
 
 // What the meter shows for a hookup. It gives nothing away that hasn't been counted.
 pub fn Attempt.meter(self, hookup: Hookup) -> Fraction? {
-  claim (result is not none) == (@is_open or @has_tried(hookup))
+  claim (result is not none) == @is_free(hookup)
   claim if result is some(shown) { shown == reading(@contents, hookup) }
 
-  // A free repeat shows only what a reading that was counted has shown.
-  claim if not @is_open and result is some(shown) {
+  // A short shows the same for every tin, and a repeat only what a counted reading has shown.
+  claim if hookup.is_short() { result == Fraction(12, 1) }
+  claim if not @is_open and not hookup.is_short() and result is some(shown) {
     any counted in @tried {
       are_alike(counted, hookup) and shown == reading(@contents, counted)
     }
   }
 
+  proof if hookup.is_short() { a_short_says_nothing(@contents, hookup) }
   proof if @tried.first_where(it => are_alike(it, hookup)) is some(counted) {
     alike_hookups_read_alike(@contents, counted, hookup)
   }
 
-  if @is_open or @has_tried(hookup) { reading(@contents, hookup) } else { none }
+  if @is_free(hookup) { reading(@contents, hookup) } else { none }
+}
+
+// If two sealed tins have the same notebook, the meter can't tell them apart, even by its silence.
+pub proof fn the_meter_keeps_the_secret(one: Attempt, other: Attempt, hookup: Hookup) {
+  require not one.is_open, not other.is_open, one.tried == other.tried
+  require every counted in one.tried {
+    reading(one.contents, counted) == reading(other.contents, counted)
+  }
+
+  claim one.meter(hookup) == other.meter(hookup)
+
+  if one.tried.first_where(it => are_alike(it, hookup)) is some(counted) {
+    alike_hookups_read_alike(one.contents, counted, hookup)
+    alike_hookups_read_alike(other.contents, counted, hookup)
+  }
 }
 
 // The notebook has a line for each hookup that was counted, with what the tin reads for it.

@@ -31,7 +31,7 @@ pub view HelpDialog(on.close) {
     </p>
     <h3>"Getting it right"</h3>
     <p>
-      "Your drawing is right if it reads the same as the tin for every hookup, even if its parts differ. That earns a star. There's another for taking no more readings than par, and a third for taking no hints. Repeating a hookup is free."
+      "Your drawing is right if it reads the same as the tin for every hookup, even if its parts differ. That earns a star. There's another for taking no more readings than par, and a third for taking no hints. Repeating a hookup is free. Shorts are free too: that's when the spare leads join the two clips."
     </p>
     <h3>"Keys"</h3>
     <shortcuts.Sheet commands={keys.commands}/>

@@ -132,7 +132,7 @@ test "a hint and too many readings each cost a star" {
   tab = open_tab("/")
   tab.click("Hint")
   tab.reload()
-  for span in ["A–B", "A–C", "B–C", "B–D", "C–D"] {
+  for span in ["A–C", "A–D", "B–C", "B–D", "C–D"] {
     click_each(tab, ["Bridge {span}", "Take a reading", "Bridge {span}"])
   }
 
@@ -143,7 +143,7 @@ test "a hint and too many readings each cost a star" {
 
 test "par itself earns the star, and one more reading doesn't" {
   (tab, count) = (open_tab("/"), each(5, 6))
-  for span in ["A–B", "A–C", "B–C", "B–D", "C–D"][..count - 1] {
+  for span in ["A–C", "A–D", "B–C", "B–D", "C–D"][..count - 1] {
     click_each(tab, ["Bridge {span}", "Take a reading", "Bridge {span}"])
   }
 
