@@ -18,16 +18,6 @@ opened tin can be swapped for a fresh batch. Your work is kept in the browser.
 
 It's written in Stet, whose pages are experimental. It has been tried only in Chromium.
 
-## Open questions
-
-The spec doesn't settle these. Each says what the page does today.
-
-- Should Hint show its price on the button? Only its tooltip and the help say that it costs a star,
-  so a finger spends one with no warning.
-- Should the notebook turn to its newest line? From the 26th reading on, that's on a later page.
-- Is ten batches a long enough wait for a circuit to come back? Five of Peppermints' batches 11 to
-  20 repeat the one ten before, though it has 18 circuits.
-
 ## The rules
 
 - Parts are ideal. A wire has no resistance, a resistor has 1, 2, 3 or 6 kΩ, and a diode is a wire
@@ -42,6 +32,10 @@ The spec doesn't settle these. Each says what the page does today.
   12 mA at once, and there's no reading to take. A hookup that reads 12 mA because of a wire or a
   diode in the tin is no short. A short that an older page saved keeps its line, and still counts.
 - While the lid is on, the meter gives away nothing about the tin that a counted reading hasn't.
+- The notebook shows all its lines in one list, oldest first, with no pages.
+- A hint takes one press, and sets up a telling hookup. Only the first on a batch costs a star, so
+  the button reads "Hint (costs a star)" until then, and "Hint (free)" afterward. It's unavailable
+  once there are enough readings.
 - A drawing is right if it reads the same as the tin for every hookup, even with parts that aren't
   on the list. A wrong one is shown a hookup that exposes it.
 - Prying is final, whether the drawing is right or wrong. The page asks first, unless the readings
@@ -50,12 +44,13 @@ The spec doesn't settle these. Each says what the page does today.
 - A batch of a tin is the same for everyone, and the shelf keeps the most stars from any one batch.
 - Among any ten batches in a row of one tin, batch 1 included, no two behave alike. Circuits behave
   alike if every hookup reads the same for both, however they're wired. Batches never run out, and
-  a circuit may come back ten batches later.
+  a circuit may come back ten batches later, which is a long enough wait.
 - A tin in your saved work keeps its contents, readings and drawing, even if an older page filled it.
   That one tin may differ from everyone else's, or behave like a batch near it. The next batch is
   the one that everyone gets.
 - Work is saved as it's done, and outlasts a crash of the browser. If a tin's saved work can't be
   read, that tin starts again, the others are kept, and the page says so.
+- A save that was edited by hand is trusted, even with a batch number that play can't reach.
 - All tabs show the same tin. A click on work that another tab has just changed does nothing, and
   says so.
 - Where wires or diodes are side by side, the laws don't say how they share the current. The moving
@@ -138,10 +133,12 @@ that return.
 - All that the page shows and does, including the drawing tools, Undo, the questions before prying,
   the moving dots, dragging, touch, the keys, two tabs and a phone's width.
 
-A save is checked as it's read, for an impossible part, hookup or number of stars, and for two parts
-in one place.
+## Limits
 
-The answer is in the browser's storage, so the lid only stops those who want it to.
+- A save is checked as it's read, for an impossible part, hookup or number of stars, and for two
+  parts in one place. Any other edit by hand is trusted, such as to the stars, the contents or the
+  batch. A batch of 0 or less opens, and at 2^63 − 1 "Another of these" fails with an error.
+- The answer is in the browser's storage, so the lid only stops those who want it to.
 
 ## The code
 
