@@ -33,7 +33,7 @@ test "agreeing to pry on one drawing never has another one judged" {
 test "no click changes work that its tab hasn't yet shown" {
   control = each(
     "Take a reading",
-    "Hint",
+    "Hint (costs a star)",
     "Draw between A and B",
     "Clear",
     "Undo",
@@ -286,8 +286,8 @@ test "the largest tin can be played to its end" {
 
   // Four of ten places, twelve orders of the parts, and four ways to turn the diodes.
   expect tab.texts(css(".suspects strong")) == [(210 * 12 * 4).with_commas()]
-  while not tab.is_disabled("Hint") {
-    tab.click("Hint")
+  while not tab.is_disabled(css(".take-hint")) {
+    tab.click(css(".take-hint"))
     tab.click("Take a reading")
   }
 

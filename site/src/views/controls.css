@@ -19,9 +19,13 @@
 .choices .yellow[aria-pressed="true"] { background: var(--yellow); color: black }
 .choices .green[aria-pressed="true"] { background: var(--green); color: black }
 
-.actions { gap: 0.5rem }
+.actions { flex-wrap: wrap; gap: 0.5rem }
 .actions button { min-height: 2.75rem }
 .actions button:not(.primary) { background: #ffffff1a }
 .actions .primary { flex: 1; font-size: 1.05rem }
+
+/* It keeps its width as its price changes, so that a second tap doesn't take a reading. */
+.take-hint { min-width: 10rem }
+
 .caption { min-height: 2lh; font-size: 0.9rem; text-align: center; color: #dbe7e1 }
 .free { margin: 0.5rem 0 0; font: italic 1.05rem var(--font-heading); text-align: center; color: var(--brass) }

@@ -32,11 +32,13 @@ view Actions() {
       <Icon name={icons.gauge}/>"Take a reading"
     </button>
     <button
-      data-tip="Sets up a telling hookup, but costs a star"
+      class="take-hint"
+      data-tip="Sets up a telling hookup"
       disabled={session.knows_enough}
       on.click={session.take_hint()}
     >
-      <Icon name={icons.lightbulb}/>"Hint"
+      <Icon name={icons.lightbulb}/>
+      if session.attempt.took_hint { "Hint (free)" } else { "Hint (costs a star)" }
     </button>
   </div>
 }

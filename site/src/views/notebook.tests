@@ -33,12 +33,12 @@ test "a hookup can be recalled, and isn't counted twice" {
 test "hints lead to the answer, and then run out" {
   tab = open_tab("/")
   for _ in 0..3 {
-    if tab.is_disabled("Hint") { break }
-    tab.click("Hint")
+    if tab.is_disabled(css(".take-hint")) { break }
+    tab.click(css(".take-hint"))
     tab.click("Take a reading")
   }
 
-  expect tab.texts(css(".suspects strong")) == ["1"] and tab.is_disabled("Hint")
+  expect tab.texts(css(".suspects strong")) == ["1"] and tab.is_disabled(css(".take-hint"))
 }
 
 // The wire joins B and C, so the two resistors from A can change places.
@@ -47,12 +47,12 @@ test "there are enough readings once the circuits that fit all behave alike" {
   tab.click(css(".to-shelf"))
   tab.click("Fuse Wire")
   for _ in 0..4 {
-    if tab.is_disabled("Hint") { break }
-    tab.click("Hint")
+    if tab.is_disabled(css(".take-hint")) { break }
+    tab.click(css(".take-hint"))
     tab.click("Take a reading")
   }
 
-  expect tab.texts(css(".suspects strong")) == ["2"] and tab.is_disabled("Hint")
+  expect tab.texts(css(".suspects strong")) == ["2"] and tab.is_disabled(css(".take-hint"))
   expect tab.texts(css(".enough"))
     == ["They all behave alike. You have all the readings that you need."]
 }

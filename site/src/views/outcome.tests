@@ -111,7 +111,8 @@ test "the page doesn't ask about a drawing that's off the list, but sure to be r
   tab = open_tab("/")
   tab.click(css(".to-shelf"))
   tab.click("Fuse Wire")
-  while not tab.is_disabled("Hint") { click_each(tab, ["Hint", "Take a reading"]) }
+  hint = css(".take-hint")
+  while not tab.is_disabled(hint) { click_each(tab, [hint, "Take a reading"]) }
   click_each(tab, ["2 kΩ", "Draw between A and B", "wire", "Draw between B and C"])
   expect tab.is_visible("Doesn't match the list of parts") and tab.count(css(".ready")) == 1
   tab.click("Pry off the lid")
@@ -130,7 +131,7 @@ test "the lid stays on for someone who thinks better of it" {
 
 test "a hint and too many readings each cost a star" {
   tab = open_tab("/")
-  tab.click("Hint")
+  tab.click("Hint (costs a star)")
   tab.reload()
   for span in ["A–C", "A–D", "B–C", "B–D", "C–D"] {
     click_each(tab, ["Bridge {span}", "Take a reading", "Bridge {span}"])
