@@ -1,6 +1,6 @@
 // The readings so far, how the drawing measures up to them, and how much they leave open.
 import fields
-import extra/data_table { column }
+import extra/data_table { Query, column }
 import ../rules/deduction { Measurement, explains }
 import ../rules/hookup { Hookup, span_label }
 import ../rules/solver { apparent_kilohms, reading }
@@ -83,7 +83,10 @@ view Readings() {
     column("drawn", "Drawing", sortable: false),
     column("left", "Still fit", sortable: false, numeric: true),
   ]
-  live table = data_table.table(@lines, line => "{line.number}", @columns)
+
+  // One page holds every line. A table that's not paged would draw only the lines in view.
+  live query = Query { page_size: @lines.size }
+  live table = data_table.table(@lines, line => "{line.number}", @columns, @query)
 
   <data_table.Table table={@table} label="Readings" cards={false} class="readings">
     view cell(line, field) {
@@ -101,7 +104,6 @@ view Readings() {
       }
     }
   </data_table.Table>
-  if @table.page_count > 1 { <data_table.Footer table={@table}/> }
 }
 
 view Recall(hookup: Hookup) {

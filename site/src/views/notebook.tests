@@ -1,5 +1,6 @@
+import json
 import test_tabs { css, open_tab }
-import ../rules/hookup { span_label, useful_hookups }
+import ../rules/hookup { Hookup, every_hookup, span_label, useful_hookups }
 import ../rules/shelf { Tin }
 import ../rules/solver { reading }
 
@@ -57,13 +58,13 @@ test "there are enough readings once the circuits that fit all behave alike" {
     == ["They all behave alike. You have all the readings that you need."]
 }
 
-test "a notebook that runs to a second page keeps each reading beside its hookup" {
+test "a long notebook shows every reading beside its hookup, in one list" {
   set_time_limit(2m)
   tab = open_tab("/")
   tab.click(css(".to-shelf"))
   tab.click("Shortbread")
   var labels = List<Text>(), meters = List<Text>()
-  for hookup in useful_hookups[..30] {
+  for index, hookup in useful_hookups[..30] {
     bridged = hookup.leads().map(lead => span_label(lead.place))
     tab.click("Put the red clip on {hookup.red.label}")
     tab.click("Put the black clip on {hookup.black.label}")
@@ -72,12 +73,45 @@ test "a notebook that runs to a second page keeps each reading beside its hookup
     for span in bridged { tab.click("Bridge {span}") }
     labels += ["+{hookup.red.label}", "−{hookup.black.label}"] + bridged
     meters.push("{reading(Tin.shortbread.contents(1), hookup).text()} mA")
+
+    // That's the twelve with no leads, six bridging A–B, six bridging A–C and two bridging A–D.
+    if index + 1 == 26 {
+      expect meters[24..] == ["12/7 mA", "24/5 mA"] and tab.texts(css(".meter")) == meters
+      tab.reload()
+      expect tab.texts(css(".tally")) == ["26 readings · par 8"]
+      expect tab.texts(css(".meter")) == meters
+    }
   }
 
-  (first_labels, first_meters) = (tab.texts(css(".recall span")), tab.texts(css(".meter")))
-  tab.click("Next page")
-  expect first_labels + tab.texts(css(".recall span")) == labels
-  expect first_meters + tab.texts(css(".meter")) == meters
+  expect tab.texts(css(".recall span")) == labels and tab.texts(css(".meter")) == meters
+  expect tab.count(css(".notes :is(button, select):not(.recall)")) == 0
+}
+
+// That's the 62 useful hookups, and the 16 different shorts that an older page would count.
+test "the longest notebook has every line on the paper, with nothing to scroll inside it" {
+  set_time_limit(2m)
+  var tried = List<Hookup>()
+  for hookup in every_hookup() {
+    if not tried.any(it => it.is_like(hookup)) { tried.push(hookup) }
+  }
+
+  attempt = `{"contents":`
+    + json.encode(Tin.shortbread.contents(1))
+    + `,"tried":`
+    + json.encode(tried)
+    + "}"
+  tab = open_tab("/")
+  tab.resize(each(390, 1366), 800)
+  tab.store(
+    :unsent,
+    "sealed-tin",
+    `{"tin":"shortbread","entries":[["shortbread",{"attempt":` + attempt + "}]]}",
+  )
+
+  tab.reload()
+  (paper, lines) = (tab.bounding_box(css(".notes")), tab.bounding_boxes(css(".drawn")))
+  expect lines.size == 78 and lines.all(line => line.overlaps(paper))
+  expect not tab.overflows_horizontally(css(".readings"))
 }
 
 test "the bar shrinks with the logarithm of the circuits that fit" {
