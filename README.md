@@ -131,7 +131,8 @@ that return.
 - Recording and saving work, against a plain model of two tins, and reading a damaged save. That
   work outlasts a crash was tried by hand.
 - All that the page shows and does, including the drawing tools, Undo, the questions before prying,
-  the moving dots, dragging, touch, the keys, two tabs and a phone's width.
+  the price on Hint, that the notebook shows every line, the moving dots, dragging, touch, the keys,
+  two tabs and a phone's width.
 
 ## Limits
 
