@@ -56,6 +56,22 @@ It's written in Stet, whose pages are experimental. It has been tried only in Ch
 - Where wires or diodes are side by side, the laws don't say how they share the current. The moving
   dots show one lawful way, which is the same for the same parts, in the tin or in a drawing.
 
+**The working**
+
+- "Show the working" is off at first, and stays as it's set, for every tin and in every tab. It gives
+  the drawing's working for the hookup on the bench, and the tin's beside it once the lid is off. It
+  takes no reading and costs no star.
+- Voltages are counted from the black clip. A point is "floating" if the laws allow it more than one.
+- No current goes round a loop without passing through the battery. A wire, lead or diode is "shared"
+  if the laws still allow it more than one current, and a diode that can carry none is "off". The
+  moving dots agree with every current that's given.
+- The sum leaves out the resistors that carry no current. Wires, leads, and diodes that aren't off
+  join their ends, even at 0 mA. Each step takes two values, in series or in parallel. If steps can't
+  get down to one value there are none, and the resistance is the red clip's voltage over the
+  battery's current.
+- The same parts give the same working, in the tin or in a drawing, in whatever order they were drawn.
+- The working is below the bench's buttons and the sheet, and never moves them.
+
 ## What's proved
 
 The proofs are about site/src/rules, and hold for every circuit and every hookup. That the page
