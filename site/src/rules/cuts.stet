@@ -1,0 +1,6 @@
+// Every way to cut the nodes in two. What the laws leave open is found by trying them all.
+import ./proofs/elimination { Nodes }
+
+pub const node_sets: List<Nodes> = List.filled_by(32, bits => {
+  [bits % 2 == 1, bits / 2 % 2 == 1, bits / 4 % 2 == 1, bits / 8 % 2 == 1, bits / 16 == 1]
+})
