@@ -171,7 +171,7 @@ fn voltages(network: Network, is_link: [Bool]) -> Solution {
   Solution { scale: solved.scale * common_kilohms, volts }
 }
 
-fn linked_groups(branches: [Branch], is_link: [Bool]) -> Groups {
+pub fn linked_groups(branches: [Branch], is_link: [Bool]) -> Groups {
   proved require is_link.size == branches.size
   claim never panics
   claim follow_links(result, branches, is_link, branches.size)
