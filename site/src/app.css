@@ -21,15 +21,20 @@ header button { border-color: #ffffff26; background: #ffffff0f }
 main {
   display: grid;
   grid-template-columns: minmax(0, 11fr) minmax(0, 11fr) minmax(0, 9fr);
+  grid-template-rows: auto 1fr;
   align-items: start;
   gap: 1.25rem;
 }
 
+/* The working goes below the bench and the sheet, however long the notebook beside them is. */
+.workings { grid-column: span 2 }
+.notes { grid-area: 1 / 3 / span 2 }
+
 .column { display: grid; grid-template-columns: minmax(0, 1fr); gap: 0.8rem }
 
 @media (width < 1180px) {
-  main { grid-template-columns: repeat(2, minmax(0, 1fr)) }
-  .notes { grid-column: 1 / -1 }
+  main { grid-template: none / repeat(2, minmax(0, 1fr)) }
+  .workings, .notes { grid-area: auto / 1 / auto / -1 }
 }
 
 @media (width < 740px) {

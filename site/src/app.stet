@@ -14,6 +14,7 @@ import ./views/outcome { Outcome }
 import ./views/parts_list { PartsList }
 import ./views/shelf_dialog { ShelfDialog }
 import ./views/sketch { Sketch }
+import ./views/working_paper { WorkingPaper }
 
 view Page() {
   var shows_shelf = false
@@ -39,6 +40,7 @@ view Page() {
         if session.opened is some(opened) { <Outcome opened={opened}/> } else { <PartsList/> }
         <Sketch/>
       </div>
+      <div class="column workings"><WorkingPaper/></div>
       <div class="column notes"><Notebook/></div>
     </main>
     if @shows_shelf { <ShelfDialog on.close={@shows_shelf = false}/> }

@@ -54,6 +54,10 @@ pub live knows_enough = is_settled(@deduced.suspects)
 pub var hooked = first_hookup
 pub live meter = @attempt.meter(@hooked)
 
+// It's saved apart from the work, so that switching it in one tab doesn't clear Undo in another.
+live working_switch = storage.slot("shows-working", false, area: :unsent)
+pub live shows_working = @working_switch.value
+
 pub var tool = Tool.pencil(:resistor(1))
 pub var history = undo.History<Circuit>.new()
 
@@ -71,6 +75,8 @@ fn change_tin(earlier: Seen, change: pure fn(edit Progress, Tin)) -> ignorable B
 
   is_done
 }
+
+pub fn show_working(is_on: Bool) { @working_switch.set(is_on) }
 
 pub fn hook_up(hookup: Hookup) { @hooked = hookup }
 

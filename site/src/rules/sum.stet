@@ -9,8 +9,9 @@ import ./solver { linked_groups }
 // Steps are numbered from 1.
 pub type Source = resistor(Place) | step(Int)
 
-// A resistor, or several that a step has taken together. Its current runs from one joint to another,
-// where a joint is a group of nodes that are joined. `drop` and `current` are on the flow's scale.
+// A resistor, or several that a step has taken together. Its current runs from one joint to
+// another, where a joint is a group of nodes that are joined. `drop` and `current` are on the
+// flow's scale.
 pub data Piece { source: Source, from: Int, to: Int, drop: Int, current: Int }
 
 pub fn Piece.kilohms(self) -> Fraction { Fraction(@drop, @current) }
@@ -36,9 +37,8 @@ pub fn sum_for(network: Network, flow: Flow, is_link: [Bool]) -> Sum {
   (red, black) = (groups[Int(network.red)], groups[Int(network.black)])
   var pieces = busy_resistors(network.branches, flow, groups), steps = List<Step>()
   while pieces.size > 1 {
-    (first, second, joining) = next_pair(pieces, red, black) else {
-      return :bridge(Fraction(red_volts, flow.scale), Fraction(red_volts, flow.meter))
-    }
+    (first, second, joining) = next_pair(pieces, red, black)
+      else return :bridge(Fraction(red_volts, flow.scale), Fraction(red_volts, flow.meter))
 
     step = take_together(pieces[first], pieces[second], joining, steps.size + 1)
     pieces[first] = step.together
@@ -57,11 +57,13 @@ fn busy_resistors(branches: [Branch], flow: Flow, groups: Groups) -> List<Piece>
     if branch.part is not :resistor(_) or current == 0 { continue }
     (from, to) = (groups[Int(branch.from())], groups[Int(branch.to())])
     source = Source.resistor(branch.place)
-    pieces.push(if current > 0 {
-      Piece { source, from, to, drop, current }
-    } else {
-      Piece { source, from: to, to: from, drop: -drop, current: -current }
-    })
+    pieces.push(
+      if current > 0 {
+        Piece { source, from, to, drop, current }
+      } else {
+        Piece { source, from: to, to: from, drop: -drop, current: -current }
+      }
+    )
   }
 
   pieces.sort_by(piece => if piece.source is :resistor(place) { Int(place) } else { 0 })

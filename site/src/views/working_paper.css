@@ -1,0 +1,35 @@
+.working { container-type: inline-size; padding-block: 0.4rem }
+.working > header { margin: 0 }
+
+.switch {
+  display: flex;
+  flex: 1;
+  align-items: center;
+  gap: 0.6rem;
+  min-height: 2.75rem;
+  font: bold 1.3rem var(--font-heading);
+  cursor: pointer;
+}
+
+.switch input { margin: 0 }
+.aside, .hooked { font-size: 0.85rem; color: #5c5444 }
+
+.pieces { display: grid; grid-template-columns: minmax(0, 1fr); gap: 0.8rem 1.5rem; padding-bottom: 0.6rem }
+.hooked { grid-column: 1 / -1 }
+h3 { font-size: 1.1rem }
+
+@container (width >= 660px) {
+  .pieces { grid-template-columns: minmax(0, 2fr) minmax(0, 3fr) }
+}
+
+.lines { border: none; background: none }
+.lines :global(table) { table-layout: fixed; width: 100% }
+.lines :global(tr) { --row-background: var(--paper) }
+.lines :global(tr:has(.differs)) { --row-background: #f0e2b8 }
+.lines :global(th) { background: var(--paper) }
+.lines :global(th:first-child) { width: 4.4rem }
+.lines :global(:is(th, td)) { height: auto; padding: 0.3rem; box-shadow: none; line-height: 1.3; white-space: normal }
+.lines small { display: block; color: #6b6250 }
+.name { font-weight: bold }
+.differs { margin-left: 0.3em; font-weight: bold; color: #a82a1c }
+.of-tin, .of-drawing { color: var(--ink) }

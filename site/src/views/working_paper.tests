@@ -1,0 +1,217 @@
+import test_tabs { BrowserTab, css, open_tab }
+
+with test_tabs
+
+fn click_each(tab: BrowserTab, targets: [Str]) {
+  for target in targets { tab.click(target) }
+}
+
+fn go_to(tab: BrowserTab, tin: Str) { click_each(tab, [css(".to-shelf"), tin]) }
+
+fn open_working(tin: Str) -> BrowserTab {
+  tab = open_tab("/")
+  go_to(tab, tin)
+  tab.click("Show the working")
+  tab
+}
+
+fn draw(tab: BrowserTab, part: Str, places: [Str]) {
+  tab.click(css(".tools button", text: part))
+  for place in places { tab.click("Draw between {place}") }
+}
+
+fn clip(tab: BrowserTab, red: Str, black: Str) {
+  click_each(tab, ["Put the red clip on {red}", "Put the black clip on {black}"])
+}
+
+fn pry_anyway(tab: BrowserTab) { click_each(tab, ["Pry off the lid", "Pry it off"]) }
+
+// `whose` is "tin" or "drawing".
+fn volts(tab: BrowserTab, whose: Str) -> Text {
+  tab.texts(css(".voltages .of-{whose} span")).join(", ")
+}
+
+fn currents(tab: BrowserTab, whose: Str) -> List<Text> {
+  tab.texts(css(".currents .of-{whose} span"))
+}
+
+test "the drawing's working follows the bench, and takes no reading" {
+  tab = open_tab("/")
+  draw(tab, "2 kΩ", ["A and B"])
+  draw(tab, "3 kΩ", ["B and C"])
+  draw(tab, "6 kΩ", ["A and D"])
+  clip(tab, "A", "C")
+  expect not tab.is_checked("Show the working") and tab.count(css(".pieces")) == 0
+  tab.click("Show the working")
+  expect tab.texts(css(".voltages .name")) == ["A", "B", "C", "D"]
+  expect volts(tab, "drawing") == "10 V, 6 V, 0 V, 10 V"
+  expect currents(tab, "drawing") == ["2 mA from A to B", "0 mA", "2 mA from B to C"]
+  tab.click("Bridge C–D")
+  expect volts(tab, "drawing") == "360/41 V, 216/41 V, 0 V, 0 V"
+  expect tab.texts(css(".currents .name")) == ["A–B", "A–D", "B–C", "C–D"]
+  expect tab.texts(css(".currents small")) == ["2 kΩ", "6 kΩ", "3 kΩ", "spare lead"]
+  expect currents(tab, "drawing") == [
+    "72/41 mA from A to B",
+    "60/41 mA from A to D",
+    "72/41 mA from B to C",
+    "60/41 mA from D to C",
+  ]
+
+  expect tab.count(css(".of-tin, .differs")) == 0
+  expect tab.texts(css(".readout, .tally")) == ["not read yet", "0 readings · par 5"]
+  tab.reload()
+  expect tab.is_checked("Show the working") and tab.count(css(".pieces")) == 1
+  go_to(tab, "Fish Hooks")
+  expect tab.is_checked("Show the working") and tab.count(css(".pieces")) == 1
+  tab.click("Show the working")
+  tab.reload()
+  expect not tab.is_checked("Show the working") and tab.count(css(".pieces")) == 0
+}
+
+test "an opened tin's working is beside the drawing's, with the differences marked" {
+  tab = open_working("Bridge Mints")
+  draw(tab, "2 kΩ", ["A and B"])
+  pry_anyway(tab)
+  clip(tab, "A", "B")
+  expect tab.texts(css(".voltages th")) == ["Point", "The tin", "Your drawing"]
+  expect volts(tab, "drawing") == "8 V, 0 V, floating, floating"
+  expect volts(tab, "tin") == "684/125 V, 0 V, 72/125 V, 288/125 V"
+  expect tab.texts(css(".voltages tr:has(.differs) .name")) == ["A", "C", "D"]
+  expect currents(tab, "drawing")
+    == ["4 mA from A to B", "no part", "no part", "no part", "no part"]
+  expect currents(tab, "tin") == [
+    "684/125 mA from A to B",
+    "132/125 mA from A to D",
+    "36/125 mA from C to B",
+    "96/125 mA from D to B",
+    "36/125 mA from D to C",
+  ]
+
+  clip(tab, "A", "C")
+  expect volts(tab, "tin") == "108/13 V, 72/13 V, 0 V, 72/13 V"
+  expect currents(tab, "tin")[3] == "0 mA"
+}
+
+test "a bridge has all its voltages and currents" {
+  tab = open_working("Mustard")
+  clip(tab, "A", "C")
+  draw(tab, "1 kΩ", ["A and B", "B and D", "C and D"])
+  draw(tab, "2 kΩ", ["A and D", "B and C"])
+  expect volts(tab, "drawing") == "7 V, 4 V, 0 V, 3 V"
+  expect currents(tab, "drawing") == [
+    "3 mA from A to B",
+    "2 mA from A to D",
+    "2 mA from B to C",
+    "1 mA from B to D",
+    "3 mA from D to C",
+  ]
+}
+
+// Fish Hooks has 2 kΩ between A and B, and a diode from C to B.
+test "a diode conducts, shares with a lead, or is off" {
+  tab = open_working("Fish Hooks")
+  pry_anyway(tab)
+  clip(tab, "C", "A")
+  expect tab.texts(css(".currents .of-tin small")) == ["2 kΩ", "diode from C to B"]
+  expect volts(tab, "tin") == "0 V, 8 V, 8 V, floating"
+  expect currents(tab, "tin") == ["4 mA from B to A", "4 mA from C to B"]
+  tab.click("Bridge B–C")
+  expect volts(tab, "tin") == "0 V, 8 V, 8 V, floating"
+  expect currents(tab, "tin") == ["4 mA from B to A", "shared", "shared"]
+  tab.click("Swap the clips")
+  expect volts(tab, "tin") == "8 V, 0 V, 0 V, floating"
+  expect currents(tab, "tin") == ["4 mA from A to B", "off", "4 mA from B to C"]
+  tab.click("Bridge B–C")
+  expect volts(tab, "tin") == "12 V, 12 V, 0 V, floating"
+  clip(tab, "A", "B")
+  expect volts(tab, "tin") == "8 V, 0 V, floating, floating"
+  expect currents(tab, "tin") == ["4 mA from A to B", "off"]
+}
+
+// Fuse Wire has 3 kΩ between A and B, 6 kΩ between A and C, and a wire between B and C.
+test "a wire shares with a lead, but only while there's a current to share" {
+  tab = open_working("Fuse Wire")
+  pry_anyway(tab)
+  clip(tab, "A", "B")
+  expect currents(tab, "tin") == ["8/3 mA from A to B", "4/3 mA from A to C", "4/3 mA from C to B"]
+  tab.click("Bridge B–C")
+  expect currents(tab, "tin") == ["8/3 mA from A to B", "4/3 mA from A to C", "shared", "shared"]
+  clip(tab, "A", "D")
+  expect volts(tab, "tin") == "12 V, 12 V, 12 V, 0 V"
+  expect currents(tab, "tin") == ["0 mA", "0 mA", "0 mA", "0 mA"]
+  tab.click("Bridge B–C")
+  clip(tab, "B", "C")
+  expect volts(tab, "tin") == "0 V, 0 V, 0 V, floating"
+  expect currents(tab, "tin") == ["0 mA", "0 mA", "12 mA from B to C"]
+}
+
+// Black Treacle has 3 kΩ between A and D, 2 kΩ between C and the tag, and diodes from A to the tag
+// and from the tag to B.
+test "the tag has a voltage too, or floats" {
+  set_time_limit(2m)
+  tab = open_working("Black Treacle")
+  pry_anyway(tab)
+  clip(tab, "D", "C")
+  expect tab.texts(css(".voltages .name")) == ["A", "B", "C", "D", "Tag"]
+  expect volts(tab, "tin") == "4 V, floating, 0 V, 10 V, 4 V"
+  expect tab.texts(css(".currents .name")) == ["A–D", "A–tag", "B–tag", "C–tag"]
+  expect currents(tab, "tin")
+    == ["2 mA from D to A", "2 mA from A to the tag", "off", "2 mA from the tag to C"]
+  clip(tab, "B", "A")
+  expect volts(tab, "tin") == "0 V, 12 V, floating, 0 V, floating"
+  expect currents(tab, "tin") == ["0 mA", "off", "off", "0 mA"]
+}
+
+test "diodes that are off can settle a voltage, and the working follows Undo and Clear" {
+  tab = open_working("Peppermints")
+  draw(tab, "2 kΩ", ["A and B"])
+  draw(tab, "3 kΩ", ["A and D"])
+  draw(tab, "diode", ["A and C", "C and D"])
+  expect volts(tab, "drawing") == "8 V, 0 V, 8 V, 8 V"
+  expect currents(tab, "drawing") == ["4 mA from A to B", "off", "0 mA", "off"]
+  click_each(tab, ["erase", "3 kΩ between A and D"])
+  expect volts(tab, "drawing") == "8 V, 0 V, floating, floating"
+  tab.click("Undo")
+  expect volts(tab, "drawing") == "8 V, 0 V, 8 V, 8 V"
+  tab.click("Clear")
+  expect volts(tab, "drawing") == "12 V, 0 V, floating, floating"
+  expect tab.is_visible("Nothing is drawn.")
+}
+
+test "the working costs no star, and the tin's goes when the next lid is on" {
+  tab = open_working("Peppermints")
+  click_each(tab, ["Put the black clip on D", "Take a reading"])
+  draw(tab, "2 kΩ", ["A and D"])
+  tab.click("Pry off the lid")
+  expect tab.texts(css(".total, .tally")) == ["★ 3 of 36", "1 reading · par 5"]
+  expect volts(tab, "tin") == "8 V, floating, floating, 0 V" and tab.count(css(".differs")) == 0
+  expect tab.texts(css(".of-tin")) == tab.texts(css(".of-drawing"))
+  tab.click("Another of these")
+  expect tab.count(css(".of-tin")) == 0 and tab.is_checked("Show the working")
+}
+
+test "the switch is the same in every tab, and leaves the work, Undo and the keys alone" {
+  (first, second) = (open_tab("/"), open_tab("/"))
+  draw(first, "2 kΩ", ["A and B"])
+  save = first.stored(:unsent, "sealed-tin")
+  second.click("Show the working")
+  expect first.is_checked("Show the working") and first.is_enabled("Undo")
+  expect first.stored(:unsent, "sealed-tin") == save
+  second.press("s")
+  expect currents(second, "drawing") == ["4 mA from B to A"]
+}
+
+test "two sealed tins with the same notebook make the same page, whatever is hooked up" {
+  (one, other) = (open_working("Peppermints"), open_tab("/", browser: "other"))
+  one.click("Take a reading")
+  save = one.stored(:unsent, "sealed-tin") else ""
+  moved = save.replace(`"ad","part":{"resistor":2}`, `"cd","part":{"resistor":1}`)
+  expect moved != save
+  other.store(:unsent, "sealed-tin", moved)
+  other.click("Show the working")
+  for tab in [one, other] { draw(tab, "3 kΩ", ["A and D"]) }
+  for target in ["Put the black clip on D", "Bridge A–C", "Swap the clips", "Bridge C–D"] {
+    for tab in [one, other] { tab.click(target) }
+    expect one.screen() == other.screen()
+  }
+}
