@@ -22,7 +22,7 @@ pub data Step { joining: Joining, one: Piece, other: Piece, together: Piece }
 pub type Sum =
   | no_path
   | no_resistor
-  | steps(steps: List<Step>, kilohms: Fraction)
+  | steps(steps: List<Step>, whole: Piece)
   | bridge(red_volts: Fraction, kilohms: Fraction)
 
 // `is_link` says which branches just join their ends.
@@ -46,7 +46,7 @@ pub fn sum_for(network: Network, flow: Flow, is_link: [Bool]) -> Sum {
     steps.push(step)
   }
 
-  :steps(steps, pieces[0].kilohms())
+  :steps(steps, pieces[0])
 }
 
 // They're in the order of their places, so that the sum doesn't depend on which was drawn first.

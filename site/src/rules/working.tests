@@ -10,12 +10,12 @@ fn sum_text(sum: Sum) -> Text {
     :no_path => "no path"
     :no_resistor => "no resistor"
     :bridge(red_volts, kilohms) => "bridge: {red_volts.text()} V, {kilohms.text()}"
-    :steps(steps, kilohms) => steps
+    :steps(steps, whole) => steps
         .map(step => {
           "{step.one.kilohms().text()} {step.joining.name} {step.other.kilohms().text()}, "
         })
         .join("")
-      + kilohms.text()
+      + whole.kilohms().text()
   }
 }
 
@@ -78,7 +78,7 @@ test "each step is one that a student could take, and the sum ends at the readin
         expect working.volts[Int(sample.hookup.red)] == red_volts
         expect last_line(kilohms) == working.milliamps
       }
-      :steps(steps, kilohms) => {
+      :steps(steps, whole) => {
         for index, step in steps {
           one = blobs.first_where(it => it.source == step.one.source) else panic("not on hand")
           other = blobs.first_where(it => it.source == step.other.source) else panic("not on hand")
@@ -87,8 +87,9 @@ test "each step is one that a student could take, and the sum ends at the readin
             == [one.kilohms, other.kilohms, blobs[0].kilohms]
         }
 
-        expect blobs.size == 1 and blobs[0].ends == clips.sorted() and blobs[0].kilohms == kilohms
-        expect last_line(kilohms) == working.milliamps
+        expect blobs.size == 1 and blobs[0].ends == clips.sorted()
+        expect blobs[0].source == whole.source and blobs[0].kilohms == whole.kilohms()
+        expect last_line(whole.kilohms()) == working.milliamps
       }
     }
   }

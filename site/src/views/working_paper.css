@@ -14,12 +14,14 @@
 .switch input { margin: 0 }
 .aside, .hooked { font-size: 0.85rem; color: #5c5444 }
 
-.pieces { display: grid; grid-template-columns: minmax(0, 1fr); gap: 0.8rem 1.5rem; padding-bottom: 0.6rem }
-.hooked { grid-column: 1 / -1 }
+.pieces, .sums { display: grid; grid-template-columns: minmax(0, 1fr); gap: 0.8rem 1.5rem }
+.hooked, .sums { grid-column: 1 / -1 }
+.sums { padding-bottom: 0.6rem }
 h3 { font-size: 1.1rem }
 
 @container (width >= 660px) {
   .pieces { grid-template-columns: minmax(0, 2fr) minmax(0, 3fr) }
+  .sums { grid-template-columns: none; grid-auto-flow: column; grid-auto-columns: minmax(0, 1fr) }
 }
 
 .lines { border: none; background: none }
@@ -32,4 +34,4 @@ h3 { font-size: 1.1rem }
 .lines small { display: block; color: #6b6250 }
 .name { font-weight: bold }
 .differs { margin-left: 0.3em; font-weight: bold; color: #a82a1c }
-.of-tin, .of-drawing { color: var(--ink) }
+.lines :is(.of-tin, .of-drawing) { color: var(--ink) }

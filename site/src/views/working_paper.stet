@@ -3,9 +3,9 @@ import fields
 import extra/data_table { Query, column }
 import ../rules/circuit { Node, Place }
 import ../rules/fraction { Fraction }
-import ../rules/hookup { span_label }
 import ../rules/working { Carried, Working, working_of }
 import ../session
+import ./written_sum { WrittenSum, place_name }
 
 pub view WorkingPaper() {
   <section class="paper light working" aria-label="The working">
@@ -31,7 +31,7 @@ view Pieces() {
   // The tin's contents can only be had once the lid is off.
   live tin = session.opened.map(opened => working_of(opened.contents, session.hooked))
 
-  <div class="pieces" class.compared={@tin is not none}>
+  <div class="pieces">
     <p class="hooked">
       "Hooked up " <strong>{session.hooked.label()}</strong> ". "
       if @tin is none {
@@ -45,6 +45,12 @@ view Pieces() {
     </div>
     <div class="currents">
       <Comparison title="Currents" subject="Place" lines={current_lines(@drawn, @tin)}/>
+    </div>
+    <div class="sums">
+      if @tin is some(tin) {
+        <div class="of-tin"><h3>"The tin's sum"</h3><WrittenSum working={tin}/></div>
+      }
+      <div class="of-drawing"><h3>"Your drawing's sum"</h3><WrittenSum working={@drawn}/></div>
     </div>
   </div>
 }
@@ -130,10 +136,6 @@ fn current_lines(drawn: Working, tin: Working?) -> List<Line> {
 
 fn carried_at(working: Working, place: Place, is_lead: Bool) -> Carried? {
   working.currents.first_where(it => it.branch.place == place and it.is_lead == is_lead)
-}
-
-fn place_name(place: Place) -> Text {
-  if place.end == :tag { "{place.start.label}–tag" } else { span_label(place) }
 }
 
 fn part_text(found: Carried?) -> Text {

@@ -2,6 +2,8 @@ import test_tabs { BrowserTab, css, open_tab }
 
 with test_tabs
 
+const no_path = "There's no path from red to black, so it reads 0 mA."
+
 fn click_each(tab: BrowserTab, targets: [Str]) {
   for target in targets { tab.click(target) }
 }
@@ -35,6 +37,8 @@ fn currents(tab: BrowserTab, whose: Str) -> List<Text> {
   tab.texts(css(".currents .of-{whose} span"))
 }
 
+fn sum(tab: BrowserTab, whose: Str) -> List<Text> { tab.texts(css(".sums .of-{whose} p")) }
+
 test "the drawing's working follows the bench, and takes no reading" {
   tab = open_tab("/")
   draw(tab, "2 kΩ", ["A and B"])
@@ -46,6 +50,8 @@ test "the drawing's working follows the bench, and takes no reading" {
   expect tab.texts(css(".voltages .name")) == ["A", "B", "C", "D"]
   expect volts(tab, "drawing") == "10 V, 6 V, 0 V, 10 V"
   expect currents(tab, "drawing") == ["2 mA from A to B", "0 mA", "2 mA from B to C"]
+  in_series: List<Text> = ["2 kΩ (A–B) and 3 kΩ (B–C) in series", "2 + 3 = 5 kΩ"]
+  expect sum(tab, "drawing") == in_series + ["12 ÷ (1 + 5) = 2 mA"]
   tab.click("Bridge C–D")
   expect volts(tab, "drawing") == "360/41 V, 216/41 V, 0 V, 0 V"
   expect tab.texts(css(".currents .name")) == ["A–B", "A–D", "B–C", "C–D"]
@@ -56,6 +62,13 @@ test "the drawing's working follows the bench, and takes no reading" {
     "72/41 mA from B to C",
     "60/41 mA from D to C",
   ]
+
+  expect sum(tab, "drawing")
+    == in_series + [
+      "5 kΩ (step 1) and 6 kΩ (A–D) in parallel",
+      "(5 × 6) ÷ (5 + 6) = 30/11 kΩ",
+      "12 ÷ (1 + 30/11) = 132/41 mA",
+    ]
 
   expect tab.count(css(".of-tin, .differs")) == 0
   expect tab.texts(css(".readout, .tally")) == ["not read yet", "0 readings · par 5"]
@@ -87,12 +100,34 @@ test "an opened tin's working is beside the drawing's, with the differences mark
     "36/125 mA from D to C",
   ]
 
+  expect sum(tab, "drawing") == ["Only the 2 kΩ (A–B) carries current.", "12 ÷ (1 + 2) = 4 mA"]
+  expect sum(tab, "tin") == [
+    "6 kΩ (C–D) and 2 kΩ (B–C) in series",
+    "6 + 2 = 8 kΩ",
+    "3 kΩ (B–D) and 8 kΩ (step 1) in parallel",
+    "(3 × 8) ÷ (3 + 8) = 24/11 kΩ",
+    "3 kΩ (A–D) and 24/11 kΩ (step 2) in series",
+    "3 + 24/11 = 57/11 kΩ",
+    "1 kΩ (A–B) and 57/11 kΩ (step 3) in parallel",
+    "(1 × 57/11) ÷ (1 + 57/11) = 57/68 kΩ",
+    "12 ÷ (1 + 57/68) = 816/125 mA",
+  ]
+
   clip(tab, "A", "C")
   expect volts(tab, "tin") == "108/13 V, 72/13 V, 0 V, 72/13 V"
   expect currents(tab, "tin")[3] == "0 mA"
+  expect sum(tab, "tin") == [
+    "1 kΩ (A–B) and 2 kΩ (B–C) in series",
+    "1 + 2 = 3 kΩ",
+    "3 kΩ (A–D) and 6 kΩ (C–D) in series",
+    "3 + 6 = 9 kΩ",
+    "3 kΩ (step 1) and 9 kΩ (step 2) in parallel",
+    "(3 × 9) ÷ (3 + 9) = 9/4 kΩ",
+    "12 ÷ (1 + 9/4) = 48/13 mA",
+  ]
 }
 
-test "a bridge has all its voltages and currents" {
+test "a bridge has no steps, and gets its resistance from the red clip" {
   tab = open_working("Mustard")
   clip(tab, "A", "C")
   draw(tab, "1 kΩ", ["A and B", "B and D", "C and D"])
@@ -104,6 +139,12 @@ test "a bridge has all its voltages and currents" {
     "2 mA from B to C",
     "1 mA from B to D",
     "3 mA from D to C",
+  ]
+
+  expect sum(tab, "drawing") == [
+    "The resistors form a bridge, so divide the red clip's voltage by the battery's current.",
+    "7 V ÷ 5 mA = 7/5 kΩ",
+    "12 ÷ (1 + 7/5) = 5 mA",
   ]
 }
 
@@ -122,7 +163,7 @@ test "a diode conducts, shares with a lead, or is off" {
   expect volts(tab, "tin") == "8 V, 0 V, 0 V, floating"
   expect currents(tab, "tin") == ["4 mA from A to B", "off", "4 mA from B to C"]
   tab.click("Bridge B–C")
-  expect volts(tab, "tin") == "12 V, 12 V, 0 V, floating"
+  expect volts(tab, "tin") == "12 V, 12 V, 0 V, floating" and sum(tab, "tin") == [no_path]
   clip(tab, "A", "B")
   expect volts(tab, "tin") == "8 V, 0 V, floating, floating"
   expect currents(tab, "tin") == ["4 mA from A to B", "off"]
@@ -134,8 +175,16 @@ test "a wire shares with a lead, but only while there's a current to share" {
   pry_anyway(tab)
   clip(tab, "A", "B")
   expect currents(tab, "tin") == ["8/3 mA from A to B", "4/3 mA from A to C", "4/3 mA from C to B"]
+  in_parallel: List<Text> = [
+    "3 kΩ (A–B) and 6 kΩ (A–C) in parallel",
+    "(3 × 6) ÷ (3 + 6) = 2 kΩ",
+    "12 ÷ (1 + 2) = 4 mA",
+  ]
+
+  expect sum(tab, "tin") == in_parallel
   tab.click("Bridge B–C")
   expect currents(tab, "tin") == ["8/3 mA from A to B", "4/3 mA from A to C", "shared", "shared"]
+  expect sum(tab, "tin") == in_parallel
   clip(tab, "A", "D")
   expect volts(tab, "tin") == "12 V, 12 V, 12 V, 0 V"
   expect currents(tab, "tin") == ["0 mA", "0 mA", "0 mA", "0 mA"]
@@ -143,6 +192,7 @@ test "a wire shares with a lead, but only while there's a current to share" {
   clip(tab, "B", "C")
   expect volts(tab, "tin") == "0 V, 0 V, 0 V, floating"
   expect currents(tab, "tin") == ["0 mA", "0 mA", "12 mA from B to C"]
+  expect sum(tab, "tin") == ["No resistor is in the way.", "12 ÷ (1 + 0) = 12 mA"]
 }
 
 // Black Treacle has 3 kΩ between A and D, 2 kΩ between C and the tag, and diodes from A to the tag
@@ -157,9 +207,11 @@ test "the tag has a voltage too, or floats" {
   expect tab.texts(css(".currents .name")) == ["A–D", "A–tag", "B–tag", "C–tag"]
   expect currents(tab, "tin")
     == ["2 mA from D to A", "2 mA from A to the tag", "off", "2 mA from the tag to C"]
+  expect sum(tab, "tin")
+    == ["3 kΩ (A–D) and 2 kΩ (C–tag) in series", "3 + 2 = 5 kΩ", "12 ÷ (1 + 5) = 2 mA"]
   clip(tab, "B", "A")
   expect volts(tab, "tin") == "0 V, 12 V, floating, 0 V, floating"
-  expect currents(tab, "tin") == ["0 mA", "off", "off", "0 mA"]
+  expect currents(tab, "tin") == ["0 mA", "off", "off", "0 mA"] and sum(tab, "tin") == [no_path]
 }
 
 test "diodes that are off can settle a voltage, and the working follows Undo and Clear" {
@@ -175,7 +227,7 @@ test "diodes that are off can settle a voltage, and the working follows Undo and
   expect volts(tab, "drawing") == "8 V, 0 V, 8 V, 8 V"
   tab.click("Clear")
   expect volts(tab, "drawing") == "12 V, 0 V, floating, floating"
-  expect tab.is_visible("Nothing is drawn.")
+  expect tab.is_visible("Nothing is drawn.") and sum(tab, "drawing") == [no_path]
 }
 
 test "the working costs no star, and the tin's goes when the next lid is on" {
@@ -185,7 +237,8 @@ test "the working costs no star, and the tin's goes when the next lid is on" {
   tab.click("Pry off the lid")
   expect tab.texts(css(".total, .tally")) == ["★ 3 of 36", "1 reading · par 5"]
   expect volts(tab, "tin") == "8 V, floating, floating, 0 V" and tab.count(css(".differs")) == 0
-  expect tab.texts(css(".of-tin")) == tab.texts(css(".of-drawing"))
+  expect tab.texts(css("td .of-tin")) == tab.texts(css("td .of-drawing"))
+  expect sum(tab, "tin") == sum(tab, "drawing") and sum(tab, "tin").has("12 ÷ (1 + 2) = 4 mA")
   tab.click("Another of these")
   expect tab.count(css(".of-tin")) == 0 and tab.is_checked("Show the working")
 }
