@@ -15,6 +15,9 @@
   --green: #4cc38a;
 }
 
+/* A scrollbar that comes with the working mustn't shift the bench sideways. */
+html { scrollbar-gutter: stable; background: var(--mat) }
+
 body {
   min-height: 100dvh;
   background:

@@ -26,15 +26,22 @@ main {
   gap: 1.25rem;
 }
 
+.column { display: grid; grid-template-columns: minmax(0, 1fr); gap: 0.8rem }
+
 /* The working goes below the bench and the sheet, however long the notebook beside them is. */
-.workings { grid-column: span 2 }
+.lower { display: contents }
+.workings { grid-column: span 2; align-content: start }
 .notes { grid-area: 1 / 3 / span 2 }
 
-.column { display: grid; grid-template-columns: minmax(0, 1fr); gap: 0.8rem }
+/* With a window's height below the sheet, a working that shrinks can't make the page scroll back. */
+.roomy .workings { min-height: 100lvh }
 
 @media (width < 1180px) {
   main { grid-template: none / repeat(2, minmax(0, 1fr)) }
-  .workings, .notes { grid-area: auto / 1 / auto / -1 }
+  .lower { display: grid; grid-column: 1 / -1; align-content: start; gap: inherit }
+  .workings, .notes { grid-area: auto }
+  .roomy .lower { min-height: 100lvh }
+  .roomy .workings { min-height: 0 }
 }
 
 @media (width < 740px) {

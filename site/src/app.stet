@@ -19,7 +19,15 @@ import ./views/working_paper { WorkingPaper }
 view Page() {
   var shows_shelf = false
   var shows_help = false
+  var has_shown_working = false
   var listener = shortcuts.Listener()
+
+  // The room that's kept for the working stays, so that switching it off doesn't scroll the page.
+  task keep_room {
+    run while session.shows_working
+
+    @has_shown_working = true
+  }
 
   <div
     class="page dark"
@@ -34,14 +42,16 @@ view Page() {
         <span class="total">"★ {session.total_stars} of {Tin.all.size * 3}"</span>
       </button>
     </header>
-    <main>
+    <main class.roomy={@has_shown_working}>
       <section class="column" aria-label="The bench"><Bench/><Controls/></section>
       <div class="column papers">
         if session.opened is some(opened) { <Outcome opened={opened}/> } else { <PartsList/> }
         <Sketch/>
       </div>
-      <div class="column workings"><WorkingPaper/></div>
-      <div class="column notes"><Notebook/></div>
+      <div class="column lower">
+        <div class="column workings"><WorkingPaper/></div>
+        <div class="column notes"><Notebook/></div>
+      </div>
     </main>
     if @shows_shelf { <ShelfDialog on.close={@shows_shelf = false}/> }
     if @shows_help { <HelpDialog on.close={@shows_help = false}/> }

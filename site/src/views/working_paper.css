@@ -15,6 +15,10 @@
 .aside, .hooked { font-size: 0.85rem; color: #5c5444 }
 
 .pieces, .sums { display: grid; grid-template-columns: minmax(0, 1fr); gap: 0.8rem 1.5rem }
+
+/* When it's above the notebook, it's the notebook's buttons that the browser should hold still. */
+.pieces { overflow-anchor: none }
+
 .hooked, .sums { grid-column: 1 / -1 }
 .sums { padding-bottom: 0.6rem }
 h3 { font-size: 1.1rem }
@@ -30,8 +34,9 @@ h3 { font-size: 1.1rem }
 .lines :global(tr:has(.differs)) { --row-background: #f0e2b8 }
 .lines :global(th) { background: var(--paper) }
 .lines :global(th:first-child) { width: 4.4rem }
-.lines :global(:is(th, td)) { height: auto; padding: 0.3rem; box-shadow: none; line-height: 1.3; white-space: normal }
+.lines :global(:is(th, td)) { height: auto; padding: 0.3rem; border-color: #22335c26; box-shadow: none; line-height: 1.3; white-space: normal }
 .lines small { display: block; color: #6b6250 }
+.direction { display: inline-block }
 .name { font-weight: bold }
 .differs { margin-left: 0.3em; font-weight: bold; color: #a82a1c }
 .lines :is(.of-tin, .of-drawing) { color: var(--ink) }

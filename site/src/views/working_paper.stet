@@ -95,9 +95,14 @@ view Comparison(title: Str, subject: Str, lines: List<Line>) {
 }
 
 view Value(part: Str, text: Str, ...div) {
+  (amount, direction) = text.cut_text(" from ")
+
   <div ...>
     if part != "" { <small>{part}</small> }
-    <span>{text}</span>
+    <span class="value">
+      {amount}
+      if direction is some(ends) { " " <span class="direction">"from {ends}"</span> }
+    </span>
   </div>
 }
 

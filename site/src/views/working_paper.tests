@@ -1,4 +1,4 @@
-import test_tabs { BrowserTab, css, open_tab }
+import test_tabs { BrowserTab, css, open_tab, wait }
 
 with test_tabs
 
@@ -30,11 +30,11 @@ fn pry_anyway(tab: BrowserTab) { click_each(tab, ["Pry off the lid", "Pry it off
 
 // `whose` is "tin" or "drawing".
 fn volts(tab: BrowserTab, whose: Str) -> Text {
-  tab.texts(css(".voltages .of-{whose} span")).join(", ")
+  tab.texts(css(".voltages .of-{whose} .value")).join(", ")
 }
 
 fn currents(tab: BrowserTab, whose: Str) -> List<Text> {
-  tab.texts(css(".currents .of-{whose} span"))
+  tab.texts(css(".currents .of-{whose} .value"))
 }
 
 fn sum(tab: BrowserTab, whose: Str) -> List<Text> { tab.texts(css(".sums .of-{whose} p")) }
@@ -266,5 +266,70 @@ test "two sealed tins with the same notebook make the same page, whatever is hoo
   for target in ["Put the black clip on D", "Bridge A–C", "Swap the clips", "Bridge C–D"] {
     for tab in [one, other] { tab.click(target) }
     expect one.screen() == other.screen()
+  }
+}
+
+// Of many drawings that were tried, this has the longest fractions, on +C −B.
+fn open_crowded(width: Int) -> BrowserTab {
+  tab = open_working("Star Anise")
+  tab.resize(width, 800)
+  draw(tab, "1 kΩ", ["A and B", "A and D", "B and the tag", "C and the tag"])
+  draw(tab, "2 kΩ", ["C and D", "D and the tag"])
+  draw(tab, "3 kΩ", ["B and C", "A and the tag"])
+  draw(tab, "6 kΩ", ["A and C", "B and D"])
+  clip(tab, "C", "B")
+  tab
+}
+
+fn expect_it_fits(tab: BrowserTab) {
+  for box in ["html", ".working", ".voltages .lines", ".currents .lines", ".sums"] {
+    expect not tab.overflows_horizontally(css(box))
+  }
+
+  paper = tab.bounding_box(css(".working"))
+  boxes = tab.bounding_boxes(css(".working :is(h3, th, .name, .differs, .value, td small, p)"))
+    + tab.bounding_boxes(css("main section:not(.working)"))
+  for index, box in boxes { expect not boxes[..index].any(other => other.overlaps(box)) }
+  for box in tab.bounding_boxes(css(".working :is(span, small, strong)")) {
+    expect paper.x <= box.x and box.x + box.width <= paper.x + paper.width
+    expect box.y + box.height <= paper.y + paper.height
+  }
+}
+
+test "ten parts and both leads fit, with the lid on or off" {
+  set_time_limit(5m)
+  tab = open_crowded(each(390, 1024, 1366))
+  expect sum(tab, "drawing").last() == "12 ÷ (1 + 14664/17905) = 214860/32569 mA"
+  expect_it_fits(tab)
+  pry_anyway(tab)
+  clip(tab, "C", "B")
+  expect_it_fits(tab)
+  click_each(tab, ["Bridge A–B", "Bridge C–D"])
+  expect currents(tab, "drawing").size == 12 and tab.count(css(".of-drawing li")) == 7
+  expect_it_fits(tab)
+}
+
+// A browser scrolls back if the page ends above the bottom of its window.
+test "the buttons and the sheet stay put as the working grows and shrinks, however it's scrolled" {
+  set_time_limit(5m)
+  tab = open_crowded(each(390, 1024, 1366))
+  held = css(".choices button, .actions button, .graph-paper")
+  click_each(tab, ["Clear", "Undo"])
+  for target in [css(".clips"), css(".graph-paper"), css(".prediction")] {
+    tab.scroll_by(css("html"), 0.0, tab.bounding_box(target).y - 40.0)
+    wait(1s)
+    boxes = tab.bounding_boxes(held)
+    for key in ["ctrl+shift+z", "ctrl+z"] {
+      height = tab.bounding_box(css(".working")).height
+      tab.press(key)
+      expect tab.bounding_box(css(".working")).height != height
+      expect tab.bounding_boxes(held) == boxes
+    }
+  }
+
+  boxes = tab.bounding_boxes(held)
+  for is_on in [false, true] {
+    tab.click("Show the working")
+    expect tab.is_checked("Show the working") == is_on and tab.bounding_boxes(held) == boxes
   }
 }
