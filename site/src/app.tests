@@ -59,6 +59,21 @@ test "the help says that shorts are free" {
   expect tab.has_text(css("dialog"), "Shorts are free")
 }
 
+test "the help explains the working, and that every part can be detected" {
+  tab = open_tab("/")
+  tab.click("How it works")
+  for words in [
+    "“Show the working”",
+    "In series, one resistor follows another",
+    "In parallel, they join the same two points",
+    "Floating means",
+    "Shared means",
+    "A tin never holds a part that no hookup could detect.",
+  ] {
+    expect tab.has_text(css("dialog"), words)
+  }
+}
+
 test "the keys do what the help says, but not while it's open" {
   tab = open_tab("/")
   tab.click("How it works")

@@ -12,7 +12,7 @@ pub view HelpDialog(on.close) {
       <button class="ghost" on.click={on.close()}>"Close"</button>
     </header>
     <p>
-      "Each part in a tin joins two terminals, or in some tins a terminal and a hidden solder tag. No two parts join the same pair."
+      "Each part in a tin joins two terminals, or in some tins a terminal and a hidden solder tag. No two parts join the same pair. A tin never holds a part that no hookup could detect."
     </p>
     <Legend part={:resistor(1)} name="A resistor" text="limits the current, equally both ways."/>
     <Legend
@@ -28,6 +28,26 @@ pub view HelpDialog(on.close) {
     <p class="formula">"12 ÷ (1 + R) mA"</p>
     <p>
       "Drag a clip to move it, or drag between two terminals to put a spare lead on or take it off. Tapping one and then the other works too."
+    </p>
+    <h3>"The working"</h3>
+    <p>
+      "Turn on “Show the working”, below your drawing, to see its voltages, its currents and the sum that gets its reading. Once the lid is off, you get the tin's too. It takes no reading and costs no star. Voltages are counted from the black clip."
+    </p>
+    <p>
+      <strong>"In series, "</strong>
+      "one resistor follows another with no turning between them, so the same current goes through both. Together, a and b act like a + b."
+    </p>
+    <p>
+      <strong>"In parallel, "</strong>
+      "they join the same two points, so the same voltage is across both. Together they act like (a × b) ÷ (a + b). Resistors that such steps can't get down to one value form a bridge."
+    </p>
+    <p>
+      <strong>"Floating "</strong>
+      "means that a point could be at more than one voltage, as when nothing joins it to the rest, or only a diode that's off."
+    </p>
+    <p>
+      <strong>"Shared "</strong>
+      "means that a wire, lead or diode could carry more than one current, because there's another way with no resistance. Nothing says how they split it, and the moving dots show just one way."
     </p>
     <h3>"Getting it right"</h3>
     <p>
