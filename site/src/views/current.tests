@@ -1,6 +1,8 @@
 import random
+import ../rules/samples { samples }
 import ../rules/solver { reading }
 import ../rules/wiring { wired }
+import ../rules/working { working_of }
 
 fn shuffled(circuit: Circuit, seed: Int) -> Circuit {
   var branches = copy circuit.branches, rng = random.new(seed)
@@ -34,4 +36,16 @@ test "the dots carry the meter's current from the red clip to the black, and los
   }
 
   expect gained.all(milliamps => milliamps.abs() < 1e-9)
+}
+
+test "the dots agree with every current that the working gives" (seed: u32) {
+  for sample in samples(seed, 10) {
+    currents = working_of(sample.circuit, sample.hookup).currents
+    for stream in streams(sample.circuit, sample.hookup) {
+      carried = currents.first_where(it => it.branch == stream.branch) else panic("it's left out")
+      given = carried.milliamps else continue
+      expect (stream.milliamps - given.roughly()).abs() < 1e-9
+      expect (stream.milliamps == 0.0) == (given.top == 0)
+    }
+  }
 }
