@@ -1,10 +1,27 @@
 // The laws as mathematics, in numbers of any size, and what follows from them for every circuit
 // and hookup. None of this runs.
-import ./circuit { Branch, Node, Part }
+import ./circuit { Branch, Node, Part, node_count }
 import ./laws { Flow, Network }
 
 pub spec fn obeys_laws(network: Network, flow: Flow) -> Bool {
   is_balanced(network, flow) and parts_obey(network.branches, flow, network.branches.size)
+}
+
+// The laws hold, and no current goes round a loop without passing through the battery. There's no
+// such loop just when the nodes can be given heights that every current runs down.
+pub spec fn is_possible(network: Network, flow: Flow) -> Bool {
+  obeys_laws(network, flow)
+    and (any heights: Heights { runs_down(heights, network.branches, flow.currents) })
+}
+
+pub type Heights = [Int; node_count]
+
+pub spec fn runs_down(heights: Heights, branches: [Branch], currents: [Int]) -> Bool {
+  currents.size == branches.size
+    and (every i in 0..branches.size {
+      (from, to) = (heights[Int(branches[i].from())], heights[Int(branches[i].to())])
+      (currents[i] <= 0 or from > to) and (currents[i] >= 0 or from < to)
+    })
 }
 
 // The battery's law and Kirchhoff's.
@@ -83,6 +100,51 @@ pub proof fn the_laws_allow_one_reading(network: Network, x: Flow, y: Flow) {
 
   one_battery_powers_both(network, x, y)
   lawful_flows_read_alike(network.branches, x, y)
+}
+
+// Nor a resistor's current. And a diode that conducts in one flow has no voltage in the other.
+pub proof fn lawful_flows_agree(network: Network, x: Flow, y: Flow) {
+  spec branches = network.branches
+
+  require obeys_laws(network, x), obeys_laws(network, y)
+
+  claim every i in 0..branches.size { agree_on(branches[i], x, y, i) }
+
+  one_battery_powers_both(network, x, y)
+  prove every i in 0..branches.size { absorbed(branches, x, y, i) >= 0 } by {
+    lawful_part_absorbs(branches, x, y, i)
+  }
+
+  the_difference_has_no_power(branches, x, y)
+  prove every i in 0..branches.size { agree_on(branches[i], x, y, i) } by {
+    part_agrees(branches, x, y, i)
+  }
+}
+
+pub spec fn agree_on(branch: Branch, x: Flow, y: Flow, i: Size) -> Bool {
+  require i < x.currents.size, i < y.currents.size
+
+  if branch.part == :diode {
+    (drop(branch, x) == 0 or y.currents[i] == 0) and (drop(branch, y) == 0 or x.currents[i] == 0)
+  } else {
+    drop(branch, x) * y.scale == drop(branch, y) * x.scale
+      and (branch.part == :wire or x.currents[i] * y.scale == y.currents[i] * x.scale)
+  }
+}
+
+proof fn part_agrees(branches: [Branch], x: Flow, y: Flow, i: Size) {
+  require i < branches.size, i < x.currents.size, i < y.currents.size, x.scale > 0, y.scale > 0
+  require part_obeys(branches[i].part, drop(branches[i], x), x.currents[i])
+  require part_obeys(branches[i].part, drop(branches[i], y), y.currents[i])
+  require absorbed(branches, x, y, i) == 0
+  claim agree_on(branches[i], x, y, i)
+
+  gap = y.scale * x.currents[i] - x.scale * y.currents[i]
+  if branches[i].part is :resistor(kilohms) {
+    prove y.scale * drop(branches[i], x) - x.scale * drop(branches[i], y) == kilohms * gap
+    prove kilohms * gap * gap == 0
+    prove gap == 0
+  }
 }
 
 // In x a diode is a gap, and in y it's a wire. They can't both be wrong about it.

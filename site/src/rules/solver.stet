@@ -7,7 +7,9 @@ import ./laws {
   Flow, Network, battery_kilohms, battery_volts, drop_across, is_lawful, max_branches,
 }
 import ./nodal { Equations, Solution }
-import ./physics { follows_guess, obeys_laws, shorts_are_harmless, the_laws_allow_one_reading }
+import ./physics {
+  Heights, follows_guess, obeys_laws, runs_down, shorts_are_harmless, the_laws_allow_one_reading,
+}
 import ./proofs/building { carried, conducts_at_most, is_fed_at_most }
 import ./proofs/currents as kirchhoff {
   crossing, holds_its_links, lacks_only_links, link_currents, surplus,
@@ -16,6 +18,7 @@ import ./proofs/elimination { Nodes, fed, is_cut_off, is_fed_fairly, is_network 
 import ./proofs/groups as grouping {
   Groups, are_right_voltages, follow_links, resisted, splits_no_group, spread,
 }
+import ./proofs/loops
 import ./proofs/stage { Limits }
 
 part proofs/guesses
@@ -75,6 +78,7 @@ pub fn apparent_kilohms(milliamps: Fraction) -> Fraction? {
 
 pub fn solve(network: Network) -> Flow {
   claim obeys_laws(network, result), result.is_modest()
+  claim physics.is_possible(network, result)
   claim never panics
   claim terminates
 
@@ -115,6 +119,7 @@ fn flow_with(network: Network, is_link: [Bool]) -> Flow {
   proved require is_link.size == network.branches.size
   claim never panics
   claim follows_guess(network, is_link, result), result.is_modest()
+  claim any heights: Heights { runs_down(heights, network.branches, result.currents) }
 
   Solution { scale, volts } = voltages(network, is_link)
   across_clips = volts[Int(network.red)] - volts[Int(network.black)]
@@ -197,9 +202,14 @@ fn add_link_currents(edit flow: Flow, network: Network, is_link: [Bool]) {
     every volts in begun.volts { -max_volts <= volts <= max_volts }
   claim never panics
   claim follows_guess(network, is_link, flow), flow.is_modest()
+  claim any heights: Heights { runs_down(heights, network.branches, flow.currents) }
 
   proof kirchhoff.currents_are_small(network, is_link, flow)
   proof if not is_link.has(true) { kirchhoff.sets_balance_each_node(network, flow) }
+  proof if not is_link.has(true) {
+    loops.has_no_loop(network.branches, is_link, flow, flow.volts)
+  }
+
   if not is_link.has(true) { return }
   shares = share_among_links(flow, network, is_link)
   spec added = link_currents(network.branches, is_link, shares.volts)
@@ -213,6 +223,7 @@ fn add_link_currents(edit flow: Flow, network: Network, is_link: [Bool]) {
 
   proof kirchhoff.links_balance_each_node(network, flow, shares.scale, begun, added)
   proof kirchhoff.parts_still_follow(network.branches, is_link, flow, shares.scale, begun, added)
+  proof loops.has_no_loop(network.branches, is_link, flow, shares.volts)
 }
 
 fn share_among_links(flow: Flow, network: Network, is_link: [Bool]) -> Solution {

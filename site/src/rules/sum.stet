@@ -27,7 +27,7 @@ pub type Sum =
 
 // `is_link` says which branches just join their ends.
 pub fn sum_for(network: Network, flow: Flow, is_link: [Bool]) -> Sum {
-  proved require obeys_laws(network, flow), flow.is_modest()
+  proved require obeys_laws(network, flow), flow.is_modest(), is_link.size == network.branches.size
 
   red_volts = battery_volts * flow.scale - battery_kilohms * flow.meter
   if flow.meter == 0 { return :no_path }

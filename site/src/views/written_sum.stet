@@ -17,7 +17,9 @@ pub view WrittenSum(working: Working) {
         <LastLine kilohms={Fraction(0, 1)} milliamps={milliamps}/>
       }
       :bridge(red_volts, kilohms) => {
-        <p>"The resistors form a bridge, so divide the red clip's voltage by the battery's current."</p>
+        <p>
+          "The resistors form a bridge, so divide the red clip's voltage by the battery's current."
+        </p>
         <Equation left="{red_volts.text()} V ÷ {milliamps.text()} mA" right="{kilohms.text()} kΩ"/>
         <LastLine kilohms={kilohms} milliamps={milliamps}/>
       }
@@ -25,7 +27,9 @@ pub view WrittenSum(working: Working) {
         if steps.is_empty() {
           <p>"Only the " <Named piece={whole}/> " carries current."</p>
         } else {
-          <ol>for index, step in steps key index { <WrittenStep step={step}/> }</ol>
+          <ol>
+            for index, step in steps key index { <WrittenStep step={step}/> }
+          </ol>
         }
         <LastLine kilohms={whole.kilohms()} milliamps={milliamps}/>
       }
