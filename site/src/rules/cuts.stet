@@ -4,3 +4,7 @@ import ./proofs/elimination { Nodes }
 pub const node_sets: List<Nodes> = List.filled_by(32, bits => {
   [bits % 2 == 1, bits / 2 % 2 == 1, bits / 4 % 2 == 1, bits / 8 % 2 == 1, bits / 16 == 1]
 })
+
+pub proof fn every_set_is_listed() {
+  claim every set: Nodes { node_sets.has(set) }
+}

@@ -23,6 +23,10 @@ pub fn Fraction.text(self) -> Text {
 // This is for drawing, as of the meter's needle, and never for comparing.
 pub fn Fraction.roughly(self) -> F64 { F64(@top) / F64(@bottom) }
 
+pub spec fn Fraction.is_ratio(self, top: Int, bottom: Int) -> Bool {
+  @top * bottom == top * @bottom
+}
+
 pub spec fn have_same_value(a: Fraction, b: Fraction) -> Bool {
   a.top * b.bottom == b.top * a.bottom
 }
@@ -37,6 +41,13 @@ pub proof fn equal_values_are_equal(a: Fraction, b: Fraction) {
     gcd_is_greatest(a.top, a.bottom, common.in_first, common.top, common.bottom)
     gcd_is_greatest(b.top, b.bottom, common.in_second, common.top, common.bottom)
   }
+}
+
+pub proof fn ratio_carries_over(value: Fraction, a: Int, b: Int, c: Int, d: Int) {
+  require value.is_ratio(a, b), b > 0, a * d == c * b
+  claim value.is_ratio(c, d)
+
+  prove b * (value.top * d - c * value.bottom) == 0
 }
 
 // A top and a bottom, and how many times they go into those of two fractions.
