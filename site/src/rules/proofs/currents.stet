@@ -90,7 +90,7 @@ proof fn leaves_the_high_ground(network: Network, is_link: [Bool], flow: Flow, a
   all_cross_outward(high, network.branches, flow.currents, network.branches.size)
 }
 
-proof fn all_cross_outward(set: Nodes, branches: [Branch], currents: [Int], count: Size) {
+pub proof fn all_cross_outward(set: Nodes, branches: [Branch], currents: [Int], count: Size) {
   require count <= branches.size, count <= currents.size
   require every i in 0..count {
     across(set, branches[i].from(), branches[i].to(), currents[i]) >= 0
@@ -223,6 +223,25 @@ pub proof fn sets_balance_each_node(network: Network, flow: Flow) {
   } by {
     crossing_one_node(node, network.branches, flow.currents, size)
   }
+}
+
+pub proof fn nodes_balance_each_set(network: Network, flow: Flow, set: Nodes) {
+  require is_balanced(network, flow)
+  claim surplus(set, network, flow, network.branches.size) == 0
+
+  crossing_by_nodes(set, network.branches, flow.currents, network.branches.size)
+}
+
+proof fn crossing_by_nodes(set: Nodes, branches: [Branch], currents: [Int], count: Size) {
+  require count <= branches.size, count <= currents.size
+  claim crossing(set, branches, currents, count)
+    == (if set[0] { leaving(:a, branches, currents, count) } else { 0 })
+      + (if set[1] { leaving(:b, branches, currents, count) } else { 0 })
+      + (if set[2] { leaving(:c, branches, currents, count) } else { 0 })
+      + (if set[3] { leaving(:d, branches, currents, count) } else { 0 })
+      + (if set[4] { leaving(:tag, branches, currents, count) } else { 0 })
+
+  if count > 0 { crossing_by_nodes(set, branches, currents, count - 1) }
 }
 
 pub proof fn parts_still_follow(
