@@ -43,13 +43,6 @@ pub proof fn equal_values_are_equal(a: Fraction, b: Fraction) {
   }
 }
 
-pub proof fn ratio_carries_over(value: Fraction, a: Int, b: Int, c: Int, d: Int) {
-  require value.is_ratio(a, b), b > 0, a * d == c * b
-  claim value.is_ratio(c, d)
-
-  prove b * (value.top * d - c * value.bottom) == 0
-}
-
 // A top and a bottom, and how many times they go into those of two fractions.
 spec data Measure { top: Int, bottom: Int, in_first: Int, in_second: Int }
 

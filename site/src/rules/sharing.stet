@@ -65,13 +65,6 @@ pub fn current_in(network: Network, flow: Flow, index: Size) -> Fraction? {
     if is_possible(network, other) { milliamps.is_ratio(other.currents[index], other.scale) }
   } by {
     nothing_else_is_possible(network, flow, other, index)
-    fraction.ratio_carries_over(
-      milliamps,
-      flow.currents[index],
-      flow.scale,
-      other.currents[index],
-      other.scale,
-    )
   }
 
   milliamps
@@ -134,8 +127,6 @@ fn most_out_of(set: Nodes, branches: [Branch], ranges: [Range]) -> Int {
 
   var sum = 0
   for index, branch in branches {
-    invariant sum == capacity(set, branches, ranges, index)
-
     (has_from, has_to) = (set[Int(branch.from())], set[Int(branch.to())])
     if has_from and not has_to { sum += ranges[index].most }
     if has_to and not has_from { sum -= ranges[index].least }

@@ -206,9 +206,6 @@ fn add_link_currents(edit flow: Flow, network: Network, is_link: [Bool]) {
 
   proof kirchhoff.currents_are_small(network, is_link, flow)
   proof if not is_link.has(true) { kirchhoff.sets_balance_each_node(network, flow) }
-  proof if not is_link.has(true) {
-    loops.has_no_loop(network.branches, is_link, flow, flow.volts)
-  }
 
   if not is_link.has(true) { return }
   shares = share_among_links(flow, network, is_link)

@@ -192,10 +192,6 @@ fn busy_resistors(network: Network, flow: Flow, groups: Groups) -> List<Piece> {
 
   var pieces = List<Piece>()
   for index, branch in network.branches {
-    invariant every piece in pieces {
-      lies_in(piece, flow) and is_known(piece, network, flow, [], 0)
-    }
-
     invariant every joint in 0..node_count {
       outflow(joint, pieces)
         == crossing(nodes_of(joint, groups), network.branches, flow.currents, index)

@@ -50,13 +50,6 @@ pub fn voltage_at(network: Network, flow: Flow, node: Node) -> Fraction? {
     }
   } by {
     nothing_else_is_possible(network, flow, other, node)
-    fraction.ratio_carries_over(
-      volts,
-      above_black(network, flow, node),
-      flow.scale,
-      above_black(network, other, node),
-      other.scale,
-    )
   }
 
   volts

@@ -97,8 +97,6 @@ spec fn least_needed(
   max(earlier, ranges[at].most - room(left, network, meter, ranges))
 }
 
-// The branch neither leaves nor enters the two sets' union, or their intersection, and those have
-// room.
 proof fn both_ends_have_room(
   network: Network,
   meter: Int,
@@ -113,6 +111,8 @@ proof fn both_ends_have_room(
     >= ranges[at].most - ranges[at].least
 
   capacity_is_submodular(network.branches, ranges, at, left, entered, ranges.size)
+
+  // The union and the intersection both have room, without counting on this branch.
   prove room(either(left, entered), network, meter, ranges) >= 0
   prove room(both(left, entered), network, meter, ranges) >= 0
 }
@@ -179,36 +179,6 @@ proof fn narrowing_leaves_room(
 
   spec after = ranges.with_item_at(at, Range { least: current, most: current })
   claim is_roomy(network, meter, after)
-
-  prove every set: Nodes { room(set, network, meter, after) >= 0 } by {
-    one_range_changes(set, network.branches, ranges, after, at, ranges.size)
-    prove room(set, network, meter, ranges) >= 0
-  }
-}
-
-proof fn one_range_changes(
-  set: Nodes,
-  branches: [Branch],
-  before: [Range],
-  after: [Range],
-  at: Size,
-  count: Size,
-) {
-  require before.size == branches.size,
-    after.size == branches.size,
-    at < branches.size,
-    count <= branches.size
-  require every i in 0..branches.size { i == at or after[i] == before[i] }
-  claim capacity(set, branches, after, count) - capacity(set, branches, before, count)
-    == (if at < count {
-      most_by(set, branches[at], after[at]) - most_by(set, branches[at], before[at])
-    } else {
-      0
-    })
-
-  if count > 0 {
-    one_range_changes(set, branches, before, after, at, count - 1)
-  }
 }
 
 // The flow, with other currents that are in the ranges and obey Kirchhoff's law.

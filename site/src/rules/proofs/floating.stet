@@ -25,9 +25,6 @@ proof fn raising_is_possible(network: Network, flow: Flow, set: Nodes, node: Nod
 
   higher = raised(flow, set)
   prove obeys_laws(network, higher)
-  prove is_possible(network, higher)
-  prove above_black(network, flow, node) * higher.scale
-    != above_black(network, higher, node) * flow.scale
 }
 
 spec fn raised(flow: Flow, set: Nodes) -> Flow {
@@ -67,10 +64,9 @@ proof fn nothing_else_is_possible(network: Network, x: Flow, y: Flow, node: Node
   physics.the_laws_allow_one_reading(network, x, y)
   physics.lawful_flows_agree(network, x, y)
   prove lift(x, y, network.red) == lift(x, y, network.black)
-  prove every i in 0..network.branches.size { lets_rise(set, network.branches[i], x, i) } by {
-    lifts_follow_the_part(network.branches[i], x, y, i)
-  }
+  prove every i in 0..network.branches.size { lets_rise(set, network.branches[i], x, i) }
 
+  // So the set could rise, and it can't part the node from the black clip.
   prove is_loose(set, network, x)
   prove lift(x, y, node) == lift(x, y, network.black)
 }
@@ -92,17 +88,4 @@ spec fn lifted(x: Flow, y: Flow, least: Int) -> Nodes {
     lift(x, y, :d) >= least,
     lift(x, y, :tag) >= least,
   ]
-}
-
-proof fn lifts_follow_the_part(branch: Branch, x: Flow, y: Flow, i: Size) {
-  require i < x.currents.size, i < y.currents.size, x.scale > 0, y.scale > 0
-  require physics.part_obeys(branch.part, drop(branch, x), x.currents[i])
-  require physics.part_obeys(branch.part, drop(branch, y), y.currents[i])
-  require physics.agree_on(branch, x, y, i)
-
-  spec gap = lift(x, y, branch.from()) - lift(x, y, branch.to())
-  claim if branch.part != :diode or x.currents[i] != 0 { gap == 0 }
-  claim if drop(branch, x) == 0 { gap <= 0 }
-
-  prove gap == drop(branch, y) * x.scale - drop(branch, x) * y.scale
 }

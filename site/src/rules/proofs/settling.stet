@@ -51,8 +51,6 @@ proof fn differing_is_possible(network: Network, flow: Flow, order: Heights, at:
   other = rebalanced(network, flow, trial(network, flow, order, at, is_more))
   prove obeys_laws(network, other)
   prove runs_down(order, network.branches, other.currents)
-  prove is_possible(network, other)
-  prove flow.currents[at] != other.currents[at]
   prove flow.currents[at] * other.scale != other.currents[at] * flow.scale
 }
 
@@ -69,7 +67,6 @@ proof fn nothing_else_is_possible(network: Network, x: Flow, y: Flow, at: Size) 
   } by {
     order = loops.ranked(heights, heights)
     every_order_is_listed(order)
-    prove runs_down(order, network.branches, y.currents)
     if not is_same { its_order_has_room(network, x, y, order, at) }
   }
 }
@@ -123,7 +120,6 @@ proof fn its_order_has_room(network: Network, x: Flow, y: Flow, order: Heights, 
   prove every set: Nodes { room(set, network, x.meter, ranges) >= 0 } by {
     kirchhoff.nodes_balance_each_set(network, y, set)
     capacity_covers(set, branches, ranges, x.scale, y, at, branches.size)
-    meter_is_covered(set, network, x, y, capacity(set, branches, ranges, branches.size))
   }
 }
 
@@ -163,8 +159,6 @@ proof fn range_holds(branch: Branch, x: Flow, y: Flow, order: Heights, i: Size) 
   require y.currents[i] <= 0 or order[Int(branch.from())] > order[Int(branch.to())]
   require y.currents[i] >= 0 or order[Int(branch.from())] < order[Int(branch.to())]
   claim nearly_holds(range_for(branch, x, order, i), x.scale, y.currents[i], y.scale, false)
-
-  prove -y.meter * x.scale <= y.currents[i] * x.scale <= y.meter * x.scale
 }
 
 proof fn trial_range_holds(
@@ -205,10 +199,4 @@ proof fn capacity_covers(
   if count > 0 {
     capacity_covers(set, branches, ranges, scale, y, at, count - 1)
   }
-}
-
-proof fn meter_is_covered(set: Nodes, network: Network, x: Flow, y: Flow, most: Int) {
-  require y.scale > 0, x.meter * y.scale == y.meter * x.scale
-  require across(set, network.red, network.black, y.meter) * x.scale < most * y.scale + y.scale
-  claim across(set, network.red, network.black, x.meter) <= most
 }

@@ -74,18 +74,6 @@ proof fn series_has_one_current(
   require lies_in(pieces[first], flow), lies_in(pieces[second], flow)
   require is_balanced_at(pieces[first].to, pieces, red, black, flow.meter)
   claim pieces[first].current == pieces[second].current
-
-  only_two_take(pieces[first].to, pieces, first, second, pieces.size)
-}
-
-proof fn only_two_take(joint: Int, pieces: [Piece], first: Size, second: Size, count: Size) {
-  require first < pieces.size, second < pieces.size, first != second, count <= pieces.size
-  require every i in 0..pieces.size { i == first or i == second or taken_by(joint, pieces[i]) == 0 }
-  claim outflow(joint, pieces[..count])
-    == (if first < count { taken_by(joint, pieces[first]) } else { 0 })
-      + (if second < count { taken_by(joint, pieces[second]) } else { 0 })
-
-  if count > 0 { only_two_take(joint, pieces, first, second, count - 1) }
 }
 
 proof fn step_keeps_the_balance(
@@ -134,8 +122,6 @@ proof fn step_adds_up(step: Step) {
 proof fn ratios_add(a: Int, b: Int, c: Int, d: Int, e: Int, f: Int, x: Int, y: Int, z: Int) {
   require z > 0, a * z == x * b, c * z == y * d, e * z == (x + y) * f
   claim e * (b * d) == (a * d + c * b) * f
-
-  prove z * (e * (b * d) - (a * d + c * b) * f) == 0
 }
 
 proof fn the_last_line_is_true(meter: Int, scale: Int, red_volts: Int) {
@@ -144,20 +130,4 @@ proof fn the_last_line_is_true(meter: Int, scale: Int, red_volts: Int) {
   spec milliamps = Fraction(meter, scale)
   claim gives(Fraction(red_volts, meter), milliamps)
   claim Fraction(red_volts, scale).is_ratio(12 * milliamps.bottom - milliamps.top, milliamps.bottom)
-
-  kilohms = Fraction(red_volts, meter)
-  fraction.ratio_carries_over(
-    milliamps,
-    meter,
-    scale,
-    12 * kilohms.bottom,
-    kilohms.bottom + kilohms.top,
-  )
-  fraction.ratio_carries_over(
-    Fraction(red_volts, scale),
-    red_volts,
-    scale,
-    12 * milliamps.bottom - milliamps.top,
-    milliamps.bottom,
-  )
 }
