@@ -8,6 +8,8 @@ wires, and comes with a list of what might be inside.
 2. **Draw** a circuit that explains the readings. The notebook checks it against each one.
 3. **Pry** off the lid, and watch the current run through the tin and your drawing side by side.
 
+Turn on **Show the working** to see the voltages, the currents and the sum behind a reading.
+
 A right drawing earns a star, with another for keeping to par and a third for taking no hints. An
 opened tin can be swapped for a fresh batch. Your work is kept in the browser.
 
@@ -60,7 +62,7 @@ It's written in Stet, whose pages are experimental. It has been tried only in Ch
 
 - "Show the working" is off at first, and stays as it's set, for every tin and in every tab. It gives
   the drawing's working for the hookup on the bench, and the tin's beside it once the lid is off. It
-  takes no reading and costs no star.
+  takes no reading and costs no star. Voltages and currents that differ between the two are marked ≠.
 - Voltages are counted from the black clip. A point is "floating" if the laws allow it more than one.
 - No current goes round a loop without passing through the battery. A wire, lead or diode is "shared"
   if the laws still allow it more than one current, and a diode that can carry none is "off". The
@@ -69,8 +71,10 @@ It's written in Stet, whose pages are experimental. It has been tried only in Ch
   join their ends, even at 0 mA. Each step takes two values, in series or in parallel. If steps can't
   get down to one value there are none, and the resistance is the red clip's voltage over the
   battery's current.
-- The same parts give the same working, in the tin or in a drawing, in whatever order they were drawn.
-- The working is below the bench's buttons and the sheet, and never moves them.
+- The same parts give the same working, in the tin or in a drawing, in whatever order they were
+  drawn.
+- The working is below the bench's buttons and the sheet, and never moves them. For that, once it
+  has been shown, the page keeps a window's height of room below the sheet until it's reloaded.
 
 ## What's proved
 
@@ -91,6 +95,18 @@ passes the rules the right tin and hookup, and shows what they return, is only t
   has been counted, with what that one showed. Measuring either changes nothing, and any other
   hookup is counted. No work on a tin adds a short to its readings.
 - If two sealed tins have the same notebook, the meter does the same for both on every hookup.
+
+**The working**
+
+- Every voltage and current that's given is the only one that the laws allow, with no current going
+  round a loop. Wherever it says "floating" or "shared", they allow at least two.
+- Every node has a voltage or floats, and every part and spare lead has a current or is shared. A
+  resistor is never shared, and no diode's current runs backward.
+- Each step takes resistors of the circuit, at their own values, or the results of earlier steps.
+  Those in series follow one another and carry the same current, and those in parallel have the same
+  two ends. Their value together is a + b, or (a × b) ÷ (a + b).
+- The last line is true, and ends at exactly the circuit's reading. There's "no path" just at 0 mA,
+  and "no resistor in the way" just at 12 mA. A bridge's division is true too.
 
 **The notebook and the verdict**
 
@@ -142,13 +158,21 @@ that return.
   rests on that.
 - That batch 1 of each tin is in its listing and has no part that can't be detected, and that
   batches never run out.
+- That a sum uses each resistor that carries current just once, joins the ends of just the wires,
+  leads and diodes that it should, and says "bridge" only if no order of steps would do. Generated
+  circuits are checked against a model that tries every order. Their voltages and currents are
+  compared with two more models, which use other methods.
+- That the same parts give the same working in any order, and that the moving dots agree with it.
+- That the tin's working isn't shown while the lid is on. The page can get the tin's contents only
+  once it's open, which is proved, and two sealed tins with the same notebook are compared on screen.
 - Par and the choice of hints, by playing out every circuit that each tin's list allows. That a
   hint always rules something out is also tested on generated circuits.
 - Recording and saving work, against a plain model of two tins, and reading a damaged save. That
   work outlasts a crash was tried by hand.
 - All that the page shows and does, including the drawing tools, Undo, the questions before prying,
   the price on Hint, that the notebook shows every line, the moving dots, dragging, touch, the keys,
-  two tabs and a phone's width.
+  two tabs and a phone's width. So are the working's words, its switch, and that it fits and moves
+  nothing at widths of 390, 1024 and 1366.
 
 ## Limits
 
@@ -162,10 +186,13 @@ that return.
 - site/src/rules has the rules, with no state or views. Start with circuit, hookup, solver and
   judge. physics has the laws as mathematics, and the proof that they allow one reading. family
   sorts circuits into ten families by their readings, and shelf takes batches from each in turn.
+  working puts together what voltages, sharing and sum work out from one of the solver's flows.
 - site/src/rules/proofs has the longer proofs, and none of it runs. alike shows that alike hookups
-  read alike. The rest show that the solver returns: matrix, elimination, stage and building that
-  the equations are solved exactly, groups and currents that each guess is worked out rightly, and
-  guesses that one of them is right. They rely on five nodes and at most twelve branches.
+  read alike. floating is about the working's voltages, loops, balancing and settling about its
+  currents, and steps about its sum. The rest show that the solver returns: matrix, elimination,
+  stage and building that the equations are solved exactly, groups and currents that each guess is
+  worked out rightly, and guesses that one of them is right. They rely on five nodes and at most
+  twelve branches.
 - site/src/session.stet has the page's state, and site/src/views draws it.
 
 It uses Stet's look, icons, dialogs, toasts, tooltips, shortcuts, data table and undo. The shelf is a
