@@ -66,7 +66,7 @@ It's written in Stet, whose pages are experimental. It has been tried only in Ch
 - Voltages are counted from the black clip. A point is "floating" if the laws allow it more than one.
 - No current goes round a loop without passing through the battery. A wire, lead or diode is "shared"
   if the laws still allow it more than one current, and a diode that can carry none is "off". The
-  moving dots agree with every current that's given.
+  moving dots agree with every current that's given. They run along the parts, and not the leads.
 - The sum leaves out the resistors that carry no current. Wires, leads, and diodes that aren't off
   join their ends, even at 0 mA. Each step takes two values, in series or in parallel. If steps can't
   get down to one value there are none, and the resistance is the red clip's voltage over the

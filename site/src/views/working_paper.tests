@@ -100,7 +100,8 @@ test "an opened tin's working is beside the drawing's, with the differences mark
     "36/125 mA from D to C",
   ]
 
-  expect sum(tab, "drawing") == ["Only the 2 kΩ (A–B) carries current.", "12 ÷ (1 + 2) = 4 mA"]
+  expect sum(tab, "drawing")
+    == ["The 2 kΩ (A–B) is the only resistor in the way.", "12 ÷ (1 + 2) = 4 mA"]
   expect sum(tab, "tin") == [
     "6 kΩ (C–D) and 2 kΩ (B–C) in series",
     "6 + 2 = 8 kΩ",

@@ -25,7 +25,7 @@ pub view WrittenSum(working: Working) {
       }
       :steps(steps, whole) => {
         if steps.is_empty() {
-          <p>"Only the " <Named piece={whole}/> " carries current."</p>
+          <p>"The " <Named piece={whole}/> " is the only resistor in the way."</p>
         } else {
           <ol>
             for index, step in steps key index { <WrittenStep step={step}/> }
