@@ -35,9 +35,8 @@ It's written in Stet, whose pages are experimental. It has been tried only in Ch
   diode in the tin is no short. A short that an older page saved keeps its line, and still counts.
 - While the lid is on, the meter gives away nothing about the tin that a counted reading hasn't.
 - The notebook shows all its lines in one list, oldest first, with no pages.
-- A hint takes one press, and sets up a telling hookup. Only the first on a batch costs a star, so
-  the button reads "Hint (costs a star)" until then, and "Hint (free)" afterward. It's unavailable
-  once there are enough readings.
+- The notebook's count of ways to wire the list includes circuits with a part that can't be
+  detected, though no tin holds one. So a student may be sure before there are "enough readings".
 - A drawing is right if it reads the same as the tin for every hookup, even with parts that aren't
   on the list. A wrong one is shown a hookup that exposes it.
 - Prying is final, whether the drawing is right or wrong. The page asks first, unless the readings
@@ -57,6 +56,23 @@ It's written in Stet, whose pages are experimental. It has been tried only in Ch
   says so.
 - Where wires or diodes are side by side, the laws don't say how they share the current. The moving
   dots show one lawful way, which is the same for the same parts, in the tin or in a drawing.
+
+**Hints**
+
+- A hint takes one press. Until there are enough readings it sets up a telling hookup, and after
+  that it puts one place in the drawing right. The button's tip says which comes next.
+- Only the first on a batch costs a star, whichever kind it is, and nothing wins that back. The
+  button reads "Hint (costs a star)" until then, and "Hint (free)" afterward.
+- A hint for the drawing draws a missing part, rubs out one that doesn't belong, or swaps a wrong
+  one, which includes turning a diode round. It takes the first place that needs a change, in the
+  order A–B, A–C, A–D, B–C, B–D, C–D, and then the tag's from A to D. It takes no reading, leaves the
+  clips, the leads and the tool alone, and is one step for Undo and Redo.
+- It goes by the notebook, and never looks in the tin. If several circuits still fit, it leads to the
+  one that's the fewest changes from the drawing, passing over any with a part that can't be detected.
+- With enough readings, Hint is unavailable just when the drawing would be judged right, even if it
+  has other parts than the tin, or one that does nothing. That takes ten presses at most.
+- A note beside the button says what was done, for eight seconds or until the drawing changes. The
+  place is marked on the sheet until the drawing changes, or until a reload or a change of tin.
 
 **The working**
 
