@@ -3,6 +3,7 @@ import storage
 import extra/undo
 import widgets/toasts
 import ./rules/circuit { Circuit, Place }
+import ./rules/correction { Correction, answers_among, next_correction }
 import ./rules/deduction { deduce, is_settled, most_telling }
 import ./rules/hookup { Clip, Hookup, Span, Terminal }
 import ./rules/pencil { Tool }
@@ -50,6 +51,8 @@ pub fn best_stars(shelved: Tin) -> Stars { @saved.value.entry(shelved).best }
 pub live circuits = @stock.circuits()
 pub live deduced = deduce(@circuits, @measurements)
 pub live knows_enough = is_settled(@deduced.suspects)
+live answers = answers_among(@deduced.suspects)
+pub live correction = next_correction(@drawing, @answers)
 
 pub var hooked = first_hookup
 pub live meter = @attempt.meter(@hooked)
@@ -94,8 +97,24 @@ pub fn measure() {
   change_tin(@seen, (it, chosen) => it.work_on(chosen, work => work.measure(hookup)))
 }
 
-// Sets up the most telling hookup, and leaves the student to read it.
 pub fn take_hint() {
+  if @correction is some(correction) { correct_drawing(correction) } else { suggest_hookup() }
+}
+
+// The change and its price are saved together, and Undo takes back only the change.
+fn correct_drawing(correction: Correction) {
+  earlier = @seen
+  next = correction.apply(@drawing)
+  is_done = change_tin(earlier, (it, chosen) => it.work_on(chosen, work => {
+    work.take_hint()
+    work.draw(next)
+  }))
+
+  if is_done { @history.record(earlier.entry.attempt.drawing) }
+}
+
+// Sets up the most telling hookup, and leaves the student to read it.
+fn suggest_hookup() {
   hint = most_telling(@deduced.suspects) else return
   if change_tin(@seen, (it, chosen) => it.work_on(chosen, work => work.take_hint())) {
     @hooked = hint

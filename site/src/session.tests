@@ -286,7 +286,7 @@ test "the largest tin can be played to its end" {
 
   // Four of ten places, twelve orders of the parts, and four ways to turn the diodes.
   expect tab.texts(css(".suspects strong")) == [(210 * 12 * 4).with_commas()]
-  while not tab.is_disabled(css(".take-hint")) {
+  while not tab.is_visible(css(".enough")) {
     tab.click(css(".take-hint"))
     tab.click("Take a reading")
   }

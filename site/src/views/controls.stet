@@ -33,14 +33,20 @@ view Actions() {
     </button>
     <button
       class="take-hint"
-      data-tip="Sets up a telling hookup"
-      disabled={session.knows_enough}
+      data-tip={hint_tip()}
+      disabled={session.knows_enough and session.correction is none}
       on.click={session.take_hint()}
     >
       <Icon name={icons.lightbulb}/>
       if session.attempt.took_hint { "Hint (free)" } else { "Hint (costs a star)" }
     </button>
   </div>
+}
+
+fn hint_tip() -> Text {
+  if not session.knows_enough { return "Sets up a telling hookup" }
+  if session.correction is none { return "There's nothing left to put right" }
+  "Puts one place in your drawing right"
 }
 
 view ClipButtons(clip: Clip, title: Str) {

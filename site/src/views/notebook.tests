@@ -34,12 +34,14 @@ test "a hookup can be recalled, and isn't counted twice" {
 test "hints lead to the answer, and then run out" {
   tab = open_tab("/")
   for _ in 0..3 {
-    if tab.is_disabled(css(".take-hint")) { break }
+    if tab.is_visible(css(".enough")) { break }
     tab.click(css(".take-hint"))
     tab.click("Take a reading")
   }
 
-  expect tab.texts(css(".suspects strong")) == ["1"] and tab.is_disabled(css(".take-hint"))
+  expect tab.texts(css(".suspects strong")) == ["1"]
+  tab.click(css(".take-hint"))
+  expect tab.is_visible("2 kΩ between A and D") and tab.is_disabled(css(".take-hint"))
 }
 
 // The wire joins B and C, so the two resistors from A can change places.
@@ -48,12 +50,13 @@ test "there are enough readings once the circuits that fit all behave alike" {
   tab.click(css(".to-shelf"))
   tab.click("Fuse Wire")
   for _ in 0..4 {
-    if tab.is_disabled(css(".take-hint")) { break }
+    if tab.is_visible(css(".enough")) { break }
     tab.click(css(".take-hint"))
     tab.click("Take a reading")
   }
 
-  expect tab.texts(css(".suspects strong")) == ["2"] and tab.is_disabled(css(".take-hint"))
+  expect tab.texts(css(".suspects strong")) == ["2"]
+  expect tab.attribute(css(".take-hint"), "data-tip") == "Puts one place in your drawing right"
   expect tab.texts(css(".enough"))
     == ["They all behave alike. You have all the readings that you need."]
 }

@@ -112,7 +112,7 @@ test "the page doesn't ask about a drawing that's off the list, but sure to be r
   tab.click(css(".to-shelf"))
   tab.click("Fuse Wire")
   hint = css(".take-hint")
-  while not tab.is_disabled(hint) { click_each(tab, [hint, "Take a reading"]) }
+  while not tab.is_visible(css(".enough")) { click_each(tab, [hint, "Take a reading"]) }
   click_each(tab, ["2 kΩ", "Draw between A and B", "wire", "Draw between B and C"])
   expect tab.is_visible("Doesn't match the list of parts") and tab.count(css(".ready")) == 1
   tab.click("Pry off the lid")
