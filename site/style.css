@@ -13,6 +13,7 @@
   --black: #17181a;
   --yellow: #f4c531;
   --green: #4cc38a;
+  --highlighter: #b5e0ff;
 }
 
 /* A scrollbar that comes with the working mustn't shift the bench sideways. */

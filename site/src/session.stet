@@ -64,6 +64,21 @@ pub live shows_working = @working_switch.value
 pub var tool = Tool.pencil(:resistor(1))
 pub var history = undo.History<Circuit>.new()
 
+data Sheet { tin: Tin, batch: Int, drawing: Circuit }
+
+live sheet = Sheet { tin: @tin, batch: @entry.batch, drawing: @drawing }
+
+// What a hint did to the drawing, for as long as the sheet is as the hint left it.
+var hinted: (Correction, Sheet)? = none
+pub live last_correction = if @hinted is some((made, left)) and left == @sheet { made } else { none }
+
+// It doesn't come back if the same drawing does.
+task forget_correction {
+  run while @last_correction is none
+
+  @hinted = none
+}
+
 // Every change to a tin goes through here, since another tab may have saved since `earlier`.
 fn change_tin(earlier: Seen, change: pure fn(edit Progress, Tin)) -> ignorable Bool {
   is_done = @saved.change(it => {
@@ -110,7 +125,9 @@ fn correct_drawing(correction: Correction) {
     work.draw(next)
   }))
 
-  if is_done { @history.record(earlier.entry.attempt.drawing) }
+  if not is_done { return }
+  @history.record(earlier.entry.attempt.drawing)
+  @hinted = (correction, @sheet)
 }
 
 // Sets up the most telling hookup, and leaves the student to read it.

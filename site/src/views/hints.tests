@@ -1,5 +1,7 @@
 // Hints for the drawing, from the button to the stars.
-import test_tabs { BrowserTab, css, open_tab }
+import test_tabs { BrowserTab, css, open_tab, wait }
+import ../rules/circuit { Place }
+import ./layout { route }
 
 with test_tabs
 
@@ -34,6 +36,12 @@ fn drawn(tab: BrowserTab) -> List<Text> {
   }
 
   labels
+}
+
+fn marked(tab: BrowserTab, has_tag: Bool = false) -> Place? {
+  if tab.count(css(".corrected")) == 0 { return none }
+  path = tab.attribute(css(".corrected path"), "d")
+  Place.all.first_where(place => route(place, has_tag).path() == path) else panic("no such place")
 }
 
 fn hookup(tab: BrowserTab) -> Text? { tab.attribute(css(".bench svg"), "aria-label") }
@@ -79,9 +87,9 @@ test "hints rub out and swap, and leave the tool and the leads alone" {
   draw(tab, "3 kΩ", "A and D")
   draw(tab, "wire", "C and D")
   tab.click(hint)
-  expect drawn(tab) == ["3 kΩ between A and D", "wire between C and D"]
+  expect drawn(tab) == ["3 kΩ between A and D", "wire between C and D"] and marked(tab) == :ab
   tab.click(hint)
-  expect drawn(tab) == ["2 kΩ between A and D", "wire between C and D"]
+  expect drawn(tab) == ["2 kΩ between A and D", "wire between C and D"] and marked(tab) == :ad
   tab.click(hint)
   expect drawn(tab) == ["2 kΩ between A and D"] and tab.is_disabled(hint)
   expect tab.texts(css(".tools [aria-pressed=true]")) == ["wire"]
@@ -98,12 +106,13 @@ test "Undo takes back a hint in one step, but not its price" {
   draw(tab, "diode", "B and C")
   tab.click(hint)
   expect drawn(tab) == ["2 kΩ between A and B", "diode from C to B"] and tab.is_disabled(hint)
+  expect marked(tab) == :bc
   tab.click("Undo")
-  expect drawn(tab) == ["2 kΩ between A and B", "diode from B to C"]
+  expect drawn(tab) == ["2 kΩ between A and B", "diode from B to C"] and marked(tab) is none
   expect tab.is_enabled("Hint (free)")
   tab.click(each("diode from B to C", "Redo"))
   expect drawn(tab) == ["2 kΩ between A and B", "diode from C to B"] and tab.is_disabled(hint)
-  expect stars_on_prying(tab) == 2
+  expect marked(tab) is none and stars_on_prying(tab) == 2
 }
 
 test "hints take the tag's places last, and go on after a reload" {
@@ -124,7 +133,7 @@ test "hints take the tag's places last, and go on after a reload" {
 
   wrong: List<Text> = ["1 kΩ between D and the tag"]
   tab.click(hint)
-  expect drawn(tab) == right[..2] + wrong
+  expect drawn(tab) == right[..2] + wrong and marked(tab, has_tag: true) == :a_tag
   tab.click(hint)
   tab.reload()
   expect drawn(tab) == right[..3] + wrong
@@ -208,4 +217,27 @@ test "a hint for a drawing that another tab has just changed does nothing, and c
   expect tab.stored(:unsent, "sealed-tin") == unseen
   expect tab.is_visible("Another tab has changed your work, so nothing was done.")
   expect tab.is_enabled("Hint (costs a star)") and tab.is_disabled("Undo")
+  expect marked(tab) is none
+}
+
+// The hint leaves the sheet empty, like that of any other tin or batch.
+test "the mark lasts until the drawing changes, in any tab, and stays on its own sheet" {
+  (tab, other) = (open_tab("/"), open_tab("/"))
+  read(tab, "A", "D")
+  tab.click("Draw between A and B")
+  tab.click(hint)
+  tab.click("wire")
+  read(tab, "B", "C")
+  read(other, "C", "D")
+  wait(1m)
+  expect marked(tab) == :ab and drawn(tab).is_empty()
+  for target in each(
+    "Draw between C and D;1 kΩ between C and D",
+    "Pry off the lid;Pry it off;Another of these",
+    "Pry off the lid;Pry it off;Next: Fish Hooks",
+  ).split(';') {
+    other.click(target)
+  }
+
+  expect marked(tab) is none and drawn(tab).is_empty()
 }

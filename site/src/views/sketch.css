@@ -44,6 +44,11 @@ text { fill: currentColor; font-size: 17px; font-weight: bold }
 /* Several places meet at a joint, so a click there mustn't reach any of them. */
 .ring, .tag { pointer-events: all }
 
+/* Like a highlighter's, this goes over the ink and leaves it clear. */
+.corrected { mix-blend-mode: multiply }
+.corrected path { fill: none; stroke: var(--highlighter); stroke-width: 22; stroke-linejoin: round }
+.corrected circle { fill: var(--highlighter) }
+
 .vacancy { fill: none; stroke: #8f9ab5; stroke-width: 1.5 }
 .guide { stroke-dasharray: 3 6 }
 .halo { fill: none; stroke: #fffdf6; stroke-width: 13 }

@@ -89,6 +89,7 @@ view Sheet() {
       for branch in session.drawing.branches {
         <Inked branch={branch} route={route(branch.place, has_tag)}/>
       }
+      if session.last_correction is some(made) { <Mark route={route(made.place(), has_tag)}/> }
       <Current circuit={session.drawing} hookup={session.hooked} has_tag={has_tag}/>
       if session.hooked.yellow is some(span) { <path class="spare yellow" d={lead_path(span)}/> }
       if session.hooked.green is some(span) { <path class="spare green" d={lead_path(span)}/> }
@@ -124,6 +125,12 @@ fn instruction() -> Text {
 
 fn seat_label(place: Place) -> Text {
   session.drawing.at(place)?.label() else "Draw between {place.start.label} and {place.end.label}"
+}
+
+view Mark(route: Route) {
+  <g class="corrected">
+    <path d={route.path()}/><circle cx={route.seat.x} cy={route.seat.y} r="32"/>
+  </g>
 }
 
 view Vacancy(route: Route) {
