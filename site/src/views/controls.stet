@@ -4,6 +4,7 @@ import ../rules/fraction { Fraction }
 import ../rules/hookup { Clip, span_label, spans, terminals }
 import ../rules/solver { apparent_kilohms }
 import ../session
+import ./hint_note { HintNote }
 
 pub view Controls() {
   <div class="clips">
@@ -40,6 +41,7 @@ view Actions() {
       <Icon name={icons.lightbulb}/>
       if session.attempt.took_hint { "Hint (free)" } else { "Hint (costs a star)" }
     </button>
+    <HintNote/>
   </div>
 }
 

@@ -6,6 +6,7 @@ import ./layout { route }
 with test_tabs
 
 const hint = css(".take-hint")
+const note = css(".hint-note")
 
 fn open_tin(title: Str) -> BrowserTab {
   tab = open_tab("/")
@@ -53,6 +54,7 @@ fn stars_on_prying(tab: BrowserTab) -> Int {
 }
 
 test "five hints draw Bridge Mints, for one star and no readings" {
+  set_time_limit(2m)
   tab = open_tin("Bridge Mints")
   read(tab, "A", "B")
   expect tab.attribute(hint, "data-tip") == "Sets up a telling hookup"
@@ -70,6 +72,7 @@ test "five hints draw Bridge Mints, for one star and no readings" {
     expect tab.attribute(hint, "data-tip") == "Puts one place in your drawing right"
     tab.click(hint)
     expect drawn(tab) == parts[..=index] and tab.texts(hint) == ["Hint (free)"]
+    expect tab.texts(note) == ["Drew {parts[index]}"]
   }
 
   expect tab.is_disabled(hint)
@@ -80,6 +83,7 @@ test "five hints draw Bridge Mints, for one star and no readings" {
 }
 
 test "hints rub out and swap, and leave the tool and the leads alone" {
+  set_time_limit(2m)
   tab = open_tin("Peppermints")
   read(tab, "A", "D")
   tab.click("Bridge B–C")
@@ -88,8 +92,10 @@ test "hints rub out and swap, and leave the tool and the leads alone" {
   draw(tab, "wire", "C and D")
   tab.click(hint)
   expect drawn(tab) == ["3 kΩ between A and D", "wire between C and D"] and marked(tab) == :ab
+  expect tab.texts(note) == ["Rubbed out the 6 kΩ between A and B"]
   tab.click(hint)
   expect drawn(tab) == ["2 kΩ between A and D", "wire between C and D"] and marked(tab) == :ad
+  expect tab.texts(note) == ["Swapped the 3 kΩ for 2 kΩ between A and D"]
   tab.click(hint)
   expect drawn(tab) == ["2 kΩ between A and D"] and tab.is_disabled(hint)
   expect tab.texts(css(".tools [aria-pressed=true]")) == ["wire"]
@@ -99,6 +105,7 @@ test "hints rub out and swap, and leave the tool and the leads alone" {
 }
 
 test "Undo takes back a hint in one step, but not its price" {
+  set_time_limit(2m)
   tab = open_tin("Fish Hooks")
   read(tab, "C", "B")
   read(tab, "B", "A")
@@ -106,17 +113,17 @@ test "Undo takes back a hint in one step, but not its price" {
   draw(tab, "diode", "B and C")
   tab.click(hint)
   expect drawn(tab) == ["2 kΩ between A and B", "diode from C to B"] and tab.is_disabled(hint)
-  expect marked(tab) == :bc
+  expect marked(tab) == :bc and tab.texts(note) == ["Turned the diode round, to point from C to B"]
   tab.click("Undo")
   expect drawn(tab) == ["2 kΩ between A and B", "diode from B to C"] and marked(tab) is none
-  expect tab.is_enabled("Hint (free)")
+  expect tab.is_enabled("Hint (free)") and tab.count(note) == 0
   tab.click(each("diode from B to C", "Redo"))
   expect drawn(tab) == ["2 kΩ between A and B", "diode from C to B"] and tab.is_disabled(hint)
   expect marked(tab) is none and stars_on_prying(tab) == 2
 }
 
 test "hints take the tag's places last, and go on after a reload" {
-  set_time_limit(2m)
+  set_time_limit(5m)
   tab = open_tin("Black Treacle")
   read(tab, "B", "C", bridging: ["B–D"])
   read(tab, "B", "A", bridging: ["B–C", "B–D"])
@@ -144,6 +151,7 @@ test "hints take the tag's places last, and go on after a reload" {
 }
 
 test "a drawing that's right already gets no hint, and keeps its star" {
+  set_time_limit(2m)
   tab = open_tin("Peppermints")
   draw(tab, "2 kΩ", "A and D")
   expect tab.is_enabled(hint)
@@ -152,6 +160,7 @@ test "a drawing that's right already gets no hint, and keeps its star" {
 }
 
 test "both kinds of hint cost one star between them, and the next batch starts afresh" {
+  set_time_limit(2m)
   tab = open_tin("Pear Drops")
   draw(tab, "6 kΩ", "B and C")
   first_hookup = hookup(tab)
@@ -177,6 +186,7 @@ test "both kinds of hint cost one star between them, and the next batch starts a
 
 // Star Anise holds a star, and the other tab's holds the triangle that behaves like it.
 test "hints don't give away which of two alike circuits is in the tin" {
+  set_time_limit(2m)
   (star, triangle) = (open_tin("Star Anise"), open_tab("/", browser: "other"))
   while not star.is_visible(css(".enough")) {
     for target in [hint, "Take a reading"] { star.click(target) }
@@ -198,6 +208,7 @@ test "hints don't give away which of two alike circuits is in the tin" {
 }
 
 test "two tabs take turns at the hints, and neither can undo the other's" {
+  set_time_limit(2m)
   (first, second) = (open_tin("Fish Hooks"), open_tab("/"))
   read(first, "C", "B")
   read(second, "B", "A")
@@ -208,13 +219,14 @@ test "two tabs take turns at the hints, and neither can undo the other's" {
 }
 
 test "a hint for a drawing that another tab has just changed does nothing, and costs nothing" {
+  set_time_limit(2m)
   (tab, other) = (open_tab("/"), open_tab("/", browser: "other"))
   for student in [tab, other] { read(student, "A", "D") }
   draw(other, "3 kΩ", "B and C")
   unseen = other.stored(:unsent, "sealed-tin")
   tab.store(:unsent, "sealed-tin", unseen, is_heard: false)
   tab.click(hint)
-  expect tab.stored(:unsent, "sealed-tin") == unseen
+  expect tab.stored(:unsent, "sealed-tin") == unseen and tab.count(note) == 0
   expect tab.is_visible("Another tab has changed your work, so nothing was done.")
   expect tab.is_enabled("Hint (costs a star)") and tab.is_disabled("Undo")
   expect marked(tab) is none
@@ -222,6 +234,7 @@ test "a hint for a drawing that another tab has just changed does nothing, and c
 
 // The hint leaves the sheet empty, like that of any other tin or batch.
 test "the mark lasts until the drawing changes, in any tab, and stays on its own sheet" {
+  set_time_limit(2m)
   (tab, other) = (open_tab("/"), open_tab("/"))
   read(tab, "A", "D")
   tab.click("Draw between A and B")

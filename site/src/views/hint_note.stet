@@ -1,0 +1,41 @@
+// Says what a hint did to the drawing. On a phone the sheet may be out of sight and a toast may
+// cover the button, so this floats below the button, or above it if the window ends there.
+import widgets/floating
+import ../rules/circuit { Branch }
+import ../rules/correction { Correction }
+import ../session
+
+pub view HintNote() {
+  <div role="status">
+    if session.last_correction is some(made) { <Note key={made.place()} text={report(made)}/> }
+  </div>
+}
+
+view Note(text: Str) {
+  var is_fresh = true
+
+  task fade {
+    await sleep(8s)
+    @is_fresh = false
+  }
+
+  if @is_fresh {
+    <floating.Panel id="hint-note" popup_class="hint-note" anchor={:element(".actions")}>
+      {text}
+    </floating.Panel>
+  }
+}
+
+fn report(made: Correction) -> Text {
+  match made {
+    :draw(right) => "Drew {with_article(right)}"
+    :rub_out(wrong) => "Rubbed out the {wrong.label()}"
+    :swap(wrong, right) if wrong.part == :diode and right.part == :diode =>
+      "Turned the diode round, to point from {right.from().label} to {right.to().label}"
+    :swap(wrong, right) => "Swapped the {wrong.part.label()} for {with_article(right)}"
+  }
+}
+
+fn with_article(branch: Branch) -> Text {
+  if branch.part is :resistor(_) { branch.label() } else { "a {branch.label()}" }
+}

@@ -1,0 +1,54 @@
+import test_tabs { BrowserTab, css, open_tab, wait }
+import ../rules/wiring { diode, resistor, reversed_diode, wire }
+
+const hint = css(".take-hint")
+const note = css(".hint-note")
+
+expect report(:draw(reversed_diode(:b_tag))) == "Drew a diode from the tag to B"
+expect report(:rub_out(wire(:cd))) == "Rubbed out the wire between C and D"
+expect report(:swap(diode(:bc), wire(:bc))) == "Swapped the diode for a wire between B and C"
+expect report(:swap(resistor(:ab, 6), diode(:ab))) == "Swapped the 6 kΩ for a diode from A to B"
+
+// Peppermints, with enough readings and three places to put right.
+fn open_to_correct() -> BrowserTab {
+  tab = open_tab("/")
+  for target in ["Put the black clip on D", "Take a reading"] { tab.click(target) }
+  for place in ["A and B", "A and D", "C and D"] { tab.click("Draw between {place}") }
+  tab
+}
+
+test "each hint's note replaces the last, and stays for eight seconds" with test_tabs {
+  set_time_limit(2m)
+  tab = open_to_correct()
+  tab.click(hint)
+  wait(7s)
+  tab.click(hint)
+  wait(7s)
+  expect tab.texts(css("[role=status] .hint-note")) == ["Swapped the 1 kΩ for 2 kΩ between A and D"]
+  wait(2s)
+  expect tab.count(note) == 0
+}
+
+test "wherever Hint is in the window, its note is in sight and clear of it" with test_tabs {
+  set_time_limit(5m)
+  (tab, (width, height)) =
+    (open_to_correct(), each((320, 568), (390, 664), (844, 390), (1366, 600)))
+  tab.resize(width, height)
+  held = css(".actions button, .graph-paper")
+  for top in [F64(height) - 46.0, F64(height) / 2.0, 2.0] {
+    tab.scroll_by(css("html"), 0.0, tab.bounding_box(hint).y - top)
+    wait(1s)
+    (button, boxes) = (tab.bounding_box(hint), tab.bounding_boxes(held))
+    tab.click(hint)
+    wait(1s)
+    box = tab.bounding_box(note)
+    expect 0.0 <= box.x and box.x + box.width <= F64(width) and not box.overlaps(button)
+    expect 0.0 <= box.y and box.y + box.height <= F64(height)
+    expect not tab.overflows_horizontally(note) and tab.bounding_boxes(held) == boxes
+  }
+
+  // The last press has left the focus on a button that's unavailable.
+  expect tab.is_disabled(hint)
+  tab.press("ctrl+z")
+  expect tab.is_enabled(hint)
+}
