@@ -74,6 +74,18 @@ test "the help explains the working, and that every part can be detected" {
   }
 }
 
+test "the help explains both kinds of hint, and their price" {
+  tab = open_tab("/")
+  tab.click("How it works")
+  for words in [
+    "Until you have enough readings, Hint sets up a telling hookup",
+    "After that, each press puts one place in your drawing right",
+    "The first hint on a batch costs a star, whichever kind it is",
+  ] {
+    expect tab.has_text(css("dialog"), words)
+  }
+}
+
 test "the keys do what the help says, but not while it's open" {
   tab = open_tab("/")
   tab.click("How it works")

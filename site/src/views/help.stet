@@ -53,6 +53,13 @@ pub view HelpDialog(on.close) {
     <p>
       "Your drawing is right if it reads the same as the tin for every hookup, even if its parts differ. That earns a star. There's another for taking no more readings than par, and a third for taking no hints. Repeating a hookup is free. Shorts are free too: that's when the spare leads join the two clips."
     </p>
+    <h3>"Hints"</h3>
+    <p>
+      "Until you have enough readings, Hint sets up a telling hookup for you to read. After that, each press puts one place in your drawing right, and marks it: it draws a missing part, rubs out one that doesn't belong, or swaps a wrong one. It goes grey once your drawing is right."
+    </p>
+    <p>
+      "The first hint on a batch costs a star, whichever kind it is, and the rest are free. Undo takes back a hint's change, but not its price."
+    </p>
     <h3>"Keys"</h3>
     <shortcuts.Sheet commands={keys.commands}/>
   </dialog.Dialog>
