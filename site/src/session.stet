@@ -70,7 +70,12 @@ live sheet = Sheet { tin: @tin, batch: @entry.batch, drawing: @drawing }
 
 // What a hint did to the drawing, for as long as the sheet is as the hint left it.
 var hinted: (Correction, Sheet)? = none
-pub live last_correction = if @hinted is some((made, left)) and left == @sheet { made } else { none }
+
+pub live last_correction = if @hinted is some((made, left)) and left == @sheet {
+  made
+} else {
+  none
+}
 
 // It doesn't come back if the same drawing does.
 task forget_correction {

@@ -67,7 +67,7 @@ spec fn shows(flow: Flow, milliamps: Fraction) -> Bool {
   flow.scale > 0 and milliamps.top * flow.scale == flow.meter * milliamps.bottom
 }
 
-spec fn flow_of(circuit: Circuit, hookup: Hookup) -> Flow {
+pub spec fn flow_of(circuit: Circuit, hookup: Hookup) -> Flow {
   opaque
 
   claim obeys_laws(network_of(circuit, hookup), result), shows(result, reading(circuit, hookup))
@@ -76,7 +76,7 @@ spec fn flow_of(circuit: Circuit, hookup: Hookup) -> Flow {
   solve(network_of(circuit, hookup))
 }
 
-proof fn equal_meters_show_one_fraction(x: Flow, a: Fraction, y: Flow, b: Fraction) {
+pub proof fn equal_meters_show_one_fraction(x: Flow, a: Fraction, y: Flow, b: Fraction) {
   require shows(x, a), shows(y, b), x.meter * y.scale == y.meter * x.scale
   claim a == b
 
@@ -98,7 +98,7 @@ spec fn is_level(hookup: Hookup, flow: Flow) -> Bool {
   }
 }
 
-proof fn leads_are_wires(circuit: Circuit, hookup: Hookup, flow: Flow) {
+pub proof fn leads_are_wires(circuit: Circuit, hookup: Hookup, flow: Flow) {
   require obeys_laws(network_of(circuit, hookup), flow)
   claim is_level(hookup, flow)
   claim circuit.branches.size <= flow.currents.size,
@@ -113,7 +113,7 @@ proof fn leads_are_wires(circuit: Circuit, hookup: Hookup, flow: Flow) {
 }
 
 // The leads that y's currents run through have none of x's voltage across them.
-proof fn the_tin_takes_all_the_power(circuit: Circuit, hookup: Hookup, x: Flow, y: Flow) {
+pub proof fn the_tin_takes_all_the_power(circuit: Circuit, hookup: Hookup, x: Flow, y: Flow) {
   spec network = network_of(circuit, hookup)
 
   require obeys_laws(network, y), is_level(hookup, x)
