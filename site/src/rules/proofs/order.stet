@@ -34,6 +34,8 @@ proof fn reordered_parts_read_alike(a: Circuit, b: Circuit, hookup: Hookup) {
   // With its currents put in a's order, b's flow is a second lawful one for a's parts.
   z = reordered(y, b, a)
   reordering_keeps_the_laws(y, b, a)
+
+  // With either flow's voltages and either's currents, the parts take what the battery gives.
   the_tin_takes_all_the_power(a, hookup, x, x)
   the_tin_takes_all_the_power(a, hookup, z, x)
   the_tin_takes_all_the_power(b, hookup, x, y)
@@ -61,8 +63,6 @@ proof fn reordering_keeps_the_laws(flow: Flow, from: Circuit, to: Circuit) {
   require is_permutation(to.branches, from.branches), from.branches.size <= flow.currents.size
   require parts_obey(from.branches, flow, from.branches.size)
   claim parts_obey(to.branches, reordered(flow, from, to), to.branches.size)
-
-  permutation_has_same_items(to.branches, from.branches)
 }
 
 proof fn reordering_keeps_the_power(x: Flow, y: Flow, from: Circuit, to: Circuit) {
@@ -70,6 +70,7 @@ proof fn reordering_keeps_the_power(x: Flow, y: Flow, from: Circuit, to: Circuit
   claim power(to.branches, x, reordered(y, from, to), to.branches.size)
     == power(from.branches, x, y, from.branches.size)
 
+  // Both are sums of the same terms.
   power_is_a_sum(to.branches, x, reordered(y, from, to), from, y, to.branches.size)
   power_is_a_sum(from.branches, x, y, from, y, from.branches.size)
   permutation_sum(to.branches, from.branches, it => drop(it, x) * current_in(it, from, y))
