@@ -8,7 +8,9 @@ wires, and comes with a list of what might be inside.
 2. **Draw** a circuit that explains the readings. The notebook checks it against each one.
 3. **Pry** off the lid, and watch the current run through the tin and your drawing side by side.
 
-Turn on **Show the working** to see the voltages, the currents and the sum behind a reading.
+Turn on **Show the working** to see the voltages, the currents and the sum behind a reading. If
+you're stuck, **Hint** sets up a telling hookup, or with enough readings puts part of the drawing
+right.
 
 A right drawing earns a star, with another for keeping to par and a third for taking no hints. An
 opened tin can be swapped for a fresh batch. Your work is kept in the browser.
@@ -111,6 +113,7 @@ passes the rules the right tin and hookup, and shows what they return, is only t
   has been counted, with what that one showed. Measuring either changes nothing, and any other
   hookup is counted. No work on a tin adds a short to its readings.
 - If two sealed tins have the same notebook, the meter does the same for both on every hookup.
+- A circuit reads the same in whatever order its parts were drawn.
 
 **The working**
 
@@ -129,9 +132,9 @@ passes the rules the right tin and hookup, and shows what they return, is only t
 - The notebook has the tin's own reading for each hookup that was counted, in order.
 - The count of circuits that still fit, after each reading, is of just those that explain every
   reading so far.
-- There are enough readings, and no more hints, just when the circuits that fit all behave alike.
-  Any listed circuit that explains the readings is then accepted, provided that the listing has one
-  that behaves like the tin. Making that listing is only tested.
+- There are enough readings, and no more hookups to hint at, just when the circuits that fit all
+  behave alike. Any listed circuit that explains the readings is then accepted, provided that the
+  listing has one that behaves like the tin. Making that listing is only tested.
 - There's no warning before prying just when something is drawn, it explains every reading, and
   some circuits still fit, all of which behave like it. With the same proviso about the listing,
   such a drawing is accepted, whatever its parts.
@@ -140,6 +143,14 @@ passes the rules the right tin and hookup, and shows what they return, is only t
 - There's a verdict, and a list of what's inside, just when the tin is open, and the list is just
   what it holds. That the page shows neither any sooner is only tested.
 - No circuit has two parts between the same pair.
+
+**Hints for the drawing**
+
+- There are none until there are enough readings. After that, with the same proviso about the listing,
+  there's one just when the drawing would be judged wrong, and ten at most make any drawing right.
+- Each changes exactly one place, which is the first where the drawing differs from a circuit that
+  still fits, and makes it as that circuit has it. That circuit has no part that can't be detected,
+  unless all that fit have one.
 
 **Stars and the shelf**
 
@@ -160,8 +171,8 @@ passes the rules the right tin and hookup, and shows what they return, is only t
 - After batch 1, a tin holds a circuit from its listing, and taking out any one part changes some
   reading.
 
-Reading a circuit and judging a drawing are proved never to panic. The other proofs are about calls
-that return.
+Reading a circuit, judging a drawing and choosing the place to put right are proved never to panic.
+The other proofs are about calls that return.
 
 ## What's only tested
 
@@ -170,8 +181,6 @@ that return.
   of nearly ideal parts.
 - That a tin's listing has each circuit that its list of parts allows, once, and no others. All
   twelve are compared with a plain listing.
-- That a circuit reads the same in whatever order its parts were drawn. "Any listed circuit", above,
-  rests on that.
 - That batch 1 of each tin is in its listing and has no part that can't be detected, and that
   batches never run out.
 - That a sum uses each resistor that carries current just once, joins the ends of just the wires,
@@ -181,14 +190,17 @@ that return.
 - That the same parts give the same working in any order, and that the moving dots agree with it.
 - That the tin's working isn't shown while the lid is on. The page can get the tin's contents only
   once it's open, which is proved, and two sealed tins with the same notebook are compared on screen.
-- Par and the choice of hints, by playing out every circuit that each tin's list allows. That a
-  hint always rules something out is also tested on generated circuits.
+- Par and the choice of hookups to hint at, by playing out every circuit that each tin's list allows.
+  That such a hint always rules something out is also tested on generated circuits.
+- That hints for the drawing lead to the nearest circuit, and take the places in the order given
+  above. That pressing Hint records its price, and leaves the bench and the tool alone. Two tins that
+  behave alike are seen to get the same hints.
 - Recording and saving work, against a plain model of two tins, and reading a damaged save. That
   work outlasts a crash was tried by hand.
 - All that the page shows and does, including the drawing tools, Undo, the questions before prying,
-  the price on Hint, that the notebook shows every line, the moving dots, dragging, touch, the keys,
-  two tabs and a phone's width. So are the working's words, its switch, and that it fits and moves
-  nothing at widths of 390, 1024 and 1366.
+  Hint's price, tip, note and mark, that the notebook shows every line, the moving dots, dragging,
+  touch, the keys, two tabs and a phone's width. So are the working's words, its switch, and that it
+  fits and moves nothing at widths of 390, 1024 and 1366.
 
 ## Limits
 
@@ -203,14 +215,16 @@ that return.
   judge. physics has the laws as mathematics, and the proof that they allow one reading. family
   sorts circuits into ten families by their readings, and shelf takes batches from each in turn.
   working puts together what voltages, sharing and sum work out from one of the solver's flows.
+  deduction has the hints for hookups, and correction those for the drawing.
 - site/src/rules/proofs has the longer proofs, and none of it runs. alike shows that alike hookups
-  read alike. floating is about the working's voltages, loops, balancing and settling about its
-  currents, and steps about its sum. The rest show that the solver returns: matrix, elimination,
-  stage and building that the equations are solved exactly, groups and currents that each guess is
-  worked out rightly, and guesses that one of them is right. They rely on five nodes and at most
-  twelve branches.
+  read alike, and order that the order of drawing doesn't matter. floating is about the working's
+  voltages, loops, balancing and settling about its currents, and steps about its sum. The rest show
+  that the solver returns: matrix, elimination, stage and building that the equations are solved
+  exactly, groups and currents that each guess is worked out rightly, and guesses that one of them
+  is right. They rely on five nodes and at most twelve branches.
 - site/src/session.stet has the page's state, and site/src/views draws it.
 
-It uses Stet's look, icons, dialogs, toasts, tooltips, shortcuts, data table and undo. The shelf is a
-dialog in place of widgets/tabs or widgets/menus, since it's a grid of twelve pictures and they move
-along a single row or list.
+It uses Stet's look, icons, dialogs, toasts, tooltips, shortcuts, floating panel, data table and
+undo. The shelf is a dialog in place of widgets/tabs or widgets/menus, since it's a grid of twelve
+pictures and they move along a single row or list. A hint's note is a floating panel in place of a
+toast, since on a phone toasts pile up over the button that's being pressed.

@@ -25,7 +25,7 @@ pub fn judge(contents: Circuit, drawing: Circuit) -> Verdict {
     not have_same_value(reading(drawing, hookup), reading(contents, hookup))
   }
 
-  // What's in the tin is accepted. That its parts may come in any order is only tested.
+  // What's in the tin is accepted. proofs/order shows that its parts may come in any order.
   claim if identical(drawing, contents) { result == :accepted }
   claim never panics
 
