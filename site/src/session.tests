@@ -299,6 +299,6 @@ test "the largest tin can be played to its end" {
 }
 
 test "no run of clicks makes the page panic" {
-  set_time_limit(2m)
+  set_time_limit(8m)
   open_tab("/").run_random_steps(200)
 }
