@@ -97,7 +97,10 @@ It's written in Stet, whose pages are experimental. It has been tried only in Ch
 ## What's proved
 
 The proofs are about site/src/rules, and hold for every circuit and every hookup. That the page
-passes the rules the right tin and hookup, and shows what they return, is only tested.
+passes the rules the right tin and hookup, shows what they return, and saves it, is only tested.
+
+A tin's *listing* is all the circuits that its list of parts allows. Making it is only tested, and
+the rules marked † rely on its having a circuit that behaves like the tin.
 
 **Readings**
 
@@ -107,11 +110,10 @@ passes the rules the right tin and hookup, and shows what they return, is only t
   fraction that's computed. It's in its lowest terms, so two are equal just when their values are.
 - A reading is always from 0 to 12 mA. A short reads 12 mA, whatever is in the tin.
 - Two hookups count as alike just when they make the same connections, and then they read alike.
-  One counts as a short just when the spare leads join its clips. Every other hookup is like one of
-  the useful ones, so circuits that agree on those agree on them all.
-- While the lid is on, the meter answers just for a short, with 12 mA, and for a hookup like one that
-  has been counted, with what that one showed. Measuring either changes nothing, and any other
-  hookup is counted. No work on a tin adds a short to its readings.
+  One counts as a short just when the spare leads join its clips.
+- While the lid is on, only shorts and repeats are free. A repeat is a hookup like one that has been
+  counted, and shows what that one did. Any other hookup shows nothing until it's read and counted.
+  No work on a tin adds a short to its readings.
 - If two sealed tins have the same notebook, the meter does the same for both on every hookup.
 - A circuit reads the same in whatever order its parts were drawn.
 
@@ -121,23 +123,23 @@ passes the rules the right tin and hookup, and shows what they return, is only t
   round a loop. Wherever it says "floating" or "shared", they allow at least two.
 - Every node has a voltage or floats, and every part and spare lead has a current or is shared. A
   resistor is never shared, and no diode's current runs backward.
-- Each step takes resistors of the circuit, at their own values, or the results of earlier steps.
-  Those in series follow one another and carry the same current, and those in parallel have the same
-  two ends. Their value together is a + b, or (a × b) ÷ (a + b).
+- Each step of a sum takes resistors of the circuit, at their own values, or the results of earlier
+  steps. Two in series carry the same current, and come to a + b. Two in parallel have the same
+  voltage across them, and come to (a × b) ÷ (a + b). That they're really wired in series or in
+  parallel is only tested.
 - The last line is true, and ends at exactly the circuit's reading. There's "no path" just at 0 mA,
   and "no resistor in the way" just at 12 mA. A bridge's division is true too.
 
 **The notebook and the verdict**
 
 - The notebook has the tin's own reading for each hookup that was counted, in order.
-- The count of circuits that still fit, after each reading, is of just those that explain every
-  reading so far.
+- The count after each reading is of just the circuits in the listing that explain every reading so
+  far.
 - There are enough readings, and no more hookups to hint at, just when the circuits that fit all
-  behave alike. Any listed circuit that explains the readings is then accepted, provided that the
-  listing has one that behaves like the tin. Making that listing is only tested.
-- There's no warning before prying just when something is drawn, it explains every reading, and
-  some circuits still fit, all of which behave like it. With the same proviso about the listing,
-  such a drawing is accepted, whatever its parts.
+  behave alike. Any circuit in the listing that explains the readings is then accepted.†
+- Prying needs no warning just when something is drawn, it explains every reading, and it behaves
+  like all the circuits that still fit, of which there's at least one. Such a drawing is accepted,
+  whatever its parts.†
 - A drawing is accepted just when every hookup gives the same reading for it as for the tin, and
   the hookup that's chosen for a wrong one gives two different readings.
 - There's a verdict, and a list of what's inside, just when the tin is open, and the list is just
@@ -146,26 +148,29 @@ passes the rules the right tin and hookup, and shows what they return, is only t
 
 **Hints for the drawing**
 
-- There are none until there are enough readings. After that, with the same proviso about the listing,
-  there's one just when the drawing would be judged wrong, and ten at most make any drawing right.
-- Each changes exactly one place, which is the first where the drawing differs from a circuit that
-  still fits, and makes it as that circuit has it. That circuit has no part that can't be detected,
-  unless all that fit have one.
+- There are none until there are enough readings. After that there's one just when the drawing would
+  be judged wrong, and ten at most make any drawing right.†
+- Each leads to a circuit that still fits, and changes exactly one place: the first where the
+  drawing differs from that circuit.
+- Every part of that circuit can be detected, unless that's true of none that fit.
 
 **Stars and the shelf**
 
 - There are no stars unless the lid is off and the drawing is right. Then there are three, less one
-  for going over par and one for taking a hint.
+  for going over par and one for taking a hint. That pressing Hint counts as one is only tested.
 - A tin's best never falls, even when it's swapped for the next batch, and rises only to the stars
   that have been earned. The total is the sum of the bests. A saved best is taken on trust, and is
-  lost if that tin's saved work can't be read.
+  lost if that tin's saved work can't be read. A save that's cut short loses them all.
 - Measuring, drawing, taking a hint and prying never change what's in the tin, its batch, or the
   work on any other tin. They never take back a reading or a hint, and once the lid is off they
   change nothing. That the shelf does record each of them on a sealed tin is only tested.
 - Swapping an opened tin gives the next batch, which depends only on the tin and the batch's number.
   It never replaces a sealed tin, or touches the work on another.
 
-**Batches,** whenever one is found, and leaving out a saved tin that an older page filled
+**Batches**
+
+These leave out a saved tin that an older page filled. That there's always a next batch is only
+tested.
 
 - A drawing of what any of the nine batches before held is judged wrong.
 - After batch 1, a tin holds a circuit from its listing, and taking out any one part changes some
@@ -183,13 +188,13 @@ The other proofs are about calls that return.
   twelve are compared with a plain listing.
 - That batch 1 of each tin is in its listing and has no part that can't be detected, and that
   batches never run out.
-- That a sum uses each resistor that carries current just once, joins the ends of just the wires,
-  leads and diodes that it should, and says "bridge" only if no order of steps would do. Generated
-  circuits are checked against a model that tries every order. Their voltages and currents are
-  compared with two more models, which use other methods.
+- That a sum follows the wiring, uses each resistor that carries current just once, joins the ends
+  of just the wires, leads and diodes that it should, and says "bridge" only if no order of steps
+  would do. Generated circuits are checked against a model that tries every order. Their voltages
+  and currents are compared with two more models, which use other methods.
 - That the same parts give the same working in any order, and that the moving dots agree with it.
-- That the tin's working isn't shown while the lid is on. The page can get the tin's contents only
-  once it's open, which is proved, and two sealed tins with the same notebook are compared on screen.
+- That the tin's working isn't shown while the lid is on. Two sealed tins with the same notebook are
+  compared on screen.
 - Par and the choice of hookups to hint at, by playing out every circuit that each tin's list allows.
   That such a hint always rules something out is also tested on generated circuits.
 - That hints for the drawing lead to the nearest circuit, and take the places in the order given
