@@ -17,7 +17,7 @@ opened tin can be swapped for a fresh batch. Your work is kept in the browser.
 
     stet run --watch                  # serves it at http://127.0.0.1:8080
     stet prove --thorough
-    stet test --thorough --scripts    # needs Node 22.15 or later, and Chromium
+    stet test --thorough --scripts    # needs Node 22.15 or later, Python 3 and Chromium
     stet release                      # writes the site to site/dist
 
 It's written in Stet, whose pages are experimental. It has been tried only in Chromium.
@@ -58,6 +58,8 @@ It's written in Stet, whose pages are experimental. It has been tried only in Ch
   says so.
 - Where wires or diodes are side by side, the laws don't say how they share the current. The moving
   dots show one lawful way, which is the same for the same parts, in the tin or in a drawing.
+- In a high-contrast theme the bench, the sheet and the pictures of parts keep their own colors, and
+  the rest takes the theme's. Automatic dark mode changes nothing.
 
 **Hints**
 
@@ -206,6 +208,8 @@ The other proofs are about calls that return.
   Hint's price, tip, note and mark, that the notebook shows every line, the moving dots, dragging,
   touch, the keys, two tabs and a phone's width. So are the working's words, its switch, and that it
   fits and moves nothing at widths of 390, 1024 and 1366.
+- That the page can be seen in forced colors. test/forced_colors.py compares screenshots in both
+  high-contrast themes and automatic dark mode, all emulated, with ordinary ones.
 
 ## Limits
 

@@ -38,6 +38,9 @@ svg text {
   user-select: none;
 }
 
+/* Automatic dark mode would darken the paper, and leave what's drawn on it as it is. */
+.light { color-scheme: only light }
+
 .paper {
   display: grid;
   grid-template-columns: minmax(0, 1fr);

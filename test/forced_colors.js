@@ -19,7 +19,7 @@ async function survey(base64) {
     const node = walker.currentNode, range = new Range();
     if (node.parentElement.closest("svg, :disabled, .sr-only")) continue;
     range.selectNode(node);
-    const box = range.getBoundingClientRect();
+    const box = (node instanceof Element ? node : range).getBoundingClientRect();
     if (box.width < 4 || box.height < 4) continue;
     if (node.nodeName == "svg" && !isSymbol(node)) {
       pictures.set(node, crop(box, 3));
@@ -55,6 +55,9 @@ function contrast(pixels) {
 // A difference this small, out of 255, can hardly be seen.
 const tolerance = 24;
 
+// A theme's borders move a picture a little, and then the odd pixel on a curve is shaded otherwise.
+const strayLevels = 3;
+
 // WCAG's level AA. Words that have less in ordinary colors need only as much as they have there.
 const enoughContrast = 4.5;
 
@@ -62,7 +65,8 @@ function faults(ordinary, forced) {
   const found = new Set();
   for (const [svg, wanted] of ordinary.pictures) {
     const pixels = forced.pictures.get(svg);
-    if (!wanted.every((level, at) => Math.abs(level - pixels?.[at]) <= tolerance)) {
+    const changed = wanted.filter((level, at) => !(Math.abs(level - pixels?.[at]) <= tolerance));
+    if (changed.length > strayLevels) {
       found.add(`the picture in ${describe(svg.parentElement)} has changed`);
     }
   }

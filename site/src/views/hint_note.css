@@ -13,3 +13,7 @@ div :global(.hint-note) {
   font-weight: bold;
   text-align: center;
 }
+
+@media (forced-colors: active) {
+  div :global(.hint-note) { border: 2px dashed }
+}
