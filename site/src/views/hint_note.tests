@@ -52,3 +52,41 @@ test "wherever Hint is in the window, its note is in sight and clear of it" with
   tab.press("ctrl+z")
   expect tab.is_enabled(hint)
 }
+
+fn take_down(tab: BrowserTab, tin: Str) {
+  tab.click(css(".to-shelf"))
+  tab.click(tin)
+}
+
+fn hookup(tab: BrowserTab) -> Text {
+  label = tab.attribute(css(".bench svg"), "aria-label") else panic("the bench has no label")
+  label.replace("The tin, hooked up ", "")
+}
+
+test "a hint for the hookup that's already on the bench says to read it" with test_tabs {
+  set_time_limit(2m)
+  tab = open_tab("/")
+  take_down(tab, "Bridge Mints")
+  for target in ["Put the black clip on C", "Put the red clip on B", hint] { tab.click(target) }
+  expect hookup(tab) == "+B −C" and tab.texts(hint) == ["Hint (free)"]
+  expect tab.count(css(".meter")) == 0
+  expect tab.texts(note) == ["+B −C is a telling hookup. Take a reading."]
+  wait(9s)
+  expect tab.count(note) == 0
+  tab.click(hint)
+  expect tab.texts(note) == ["+B −C is a telling hookup. Take a reading."]
+  tab.click("Take a reading")
+  expect tab.texts(css(".readout")) == ["51/11 mA"] and tab.count(note) == 0
+}
+
+test "a hookup's note names its leads, and goes for good when one comes off" with test_tabs {
+  set_time_limit(2m)
+  tab = open_tab("/")
+  take_down(tab, "Mustard")
+  tab.click(hint)
+  expect tab.texts(note) == ["+A −D, bridging B–C is a telling hookup. Take a reading."]
+  for left in ["+A −D", "+A −D, bridging B–C"] {
+    tab.click("Bridge B–C")
+    expect hookup(tab) == left and tab.count(note) == 0
+  }
+}
