@@ -90,3 +90,62 @@ test "a hookup's note names its leads, and goes for good when one comes off" wit
     expect hookup(tab) == left and tab.count(note) == 0
   }
 }
+
+type Step = hint | read | swap | same_clip | draw | undo | linger | other_tin | next_batch
+
+fn Step.take(self, tab: BrowserTab) {
+  match self {
+    :hint => tab.click(hint)
+    :read => tab.press("r")
+    :swap => tab.press("s")
+    :same_clip => tab.click(css("button.red[aria-pressed=true]"))
+    :draw => tab.click(css(".seat:nth-of-type(2)"))
+    :undo => tab.press("ctrl+z")
+    :linger => wait(5s)
+    :other_tin => {
+      is_first = tab.texts(css(".lid .title")) == ["Peppermints"]
+      take_down(tab, if is_first { "Fish Hooks" } else { "Peppermints" })
+    }
+    :next_batch => {
+      tab.click("Pry off the lid")
+      if tab.count(css("dialog")) > 0 { tab.click("Pry it off") }
+      wait(2s)
+      tab.click("Another of these")
+    }
+  }
+}
+
+// What a note is about, as the page shows it.
+fn subject(tab: BrowserTab, is_drawing: Bool) -> List<Text> {
+  tin = tab.texts(css(".lid text"))
+  if not is_drawing { return tin + [hookup(tab)] + tab.texts(css(".readout")) }
+  tin + List.filled_by(6, seat => tab.name_of(css(".seat:nth-of-type({seat + 1})")))
+}
+
+data Said { words: List<Text>, is_drawing: Bool, about: List<Text>, seconds: Int = 0 }
+
+test "every press of Hint says what it did, for as long as that's fresh and true" (
+  starts_with_enough: Bool,
+  rounds: [[Step; 3]; 3],
+) with test_tabs {
+  set_time_limit(5m)
+  tab = if starts_with_enough { open_to_correct() } else { open_tab("/") }
+  var said: Said? = none
+  for step in rounds.flat_map(round => [Step.hint, round[0], round[1], round[2]]) {
+    if step == :hint and tab.is_disabled(hint) { continue }
+    is_drawing = tab.is_visible(css(".enough"))
+    step.take(tab)
+    words = tab.texts(note)
+    if step == :hint {
+      for_hookup = "{hookup(tab)} is a telling hookup. Take a reading."
+      expect words.size == 1 and (words[0] == for_hookup) != is_drawing
+      said = Said { words, is_drawing, about: subject(tab, is_drawing) }
+    } else if said is some(last) {
+      seconds = last.seconds + (if step == :linger { 5 } else { 0 })
+      is_true = subject(tab, last.is_drawing) == last.about
+      said = if seconds < 8 and is_true { Said { ..last, seconds } } else { none }
+    }
+
+    expect tab.texts(note) == (said?.words else [])
+  }
+}
