@@ -75,8 +75,11 @@ It's written in Stet, whose pages are experimental. It has been tried only in Ch
   one that's the fewest changes from the drawing, passing over any with a part that can't be detected.
 - With enough readings, Hint is unavailable just when the drawing would be judged right, even if it
   has other parts than the tin, or one that does nothing. That takes ten presses at most.
-- A note beside the button says what was done, for eight seconds or until the drawing changes. The
-  place is marked on the sheet until the drawing changes, or until a reload or a change of tin.
+- Every press brings up a note that says what was done, for eight seconds. A hookup's note names it,
+  even if it was on the bench already, and goes sooner if it's read or the hookup or the tin changes.
+  A drawing's note goes sooner if the drawing or the tin changes.
+- A place that was put right is marked on the sheet until the drawing changes, or until a reload or
+  a change of tin.
 
 **The working**
 

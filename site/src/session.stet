@@ -68,18 +68,24 @@ data Sheet { tin: Tin, batch: Int, drawing: Circuit }
 
 live sheet = Sheet { tin: @tin, batch: @entry.batch, drawing: @drawing }
 
-// What a hint did to the drawing, for as long as the sheet is as the hint left it.
-var hinted: (Correction, Sheet)? = none
+pub type Hint = hookup(Hookup) | correction(Correction)
 
-pub live last_correction = if @hinted is some((made, left)) and left == @sheet {
-  made
-} else {
-  none
+// What the last hint did, and the sheet as it left it.
+var hinted: (Hint, Sheet)? = none
+pub var hints_given = 0
+
+// A hint lasts while its hookup waits on the bench to be read, or the sheet is as it was left.
+pub live last_hint = match @hinted {
+  some((:hookup(hookup), left)) if (left.tin, left.batch) == (@tin, @entry.batch)
+    and hookup == @hooked
+    and @meter is none => Hint.hookup(hookup)
+  some((:correction(made), left)) if left == @sheet => Hint.correction(made)
+  else => none
 }
 
-// It doesn't come back if the same drawing does.
-task forget_correction {
-  run while @last_correction is none
+// It doesn't come back if the same hookup or drawing does.
+task forget_hint {
+  run while @last_hint is none
 
   @hinted = none
 }
@@ -132,7 +138,7 @@ fn correct_drawing(correction: Correction) {
 
   if not is_done { return }
   @history.record(earlier.entry.attempt.drawing)
-  @hinted = (correction, @sheet)
+  announce(:correction(correction))
 }
 
 // Sets up the most telling hookup, and leaves the student to read it.
@@ -140,7 +146,13 @@ fn suggest_hookup() {
   hint = most_telling(@deduced.suspects) else return
   if change_tin(@seen, (it, chosen) => it.work_on(chosen, work => work.take_hint())) {
     @hooked = hint
+    announce(:hookup(hint))
   }
+}
+
+fn announce(hint: Hint) {
+  @hinted = (hint, @sheet)
+  @hints_given += 1
 }
 
 pub fn choose_tool(chosen: Tool) { @tool = chosen }

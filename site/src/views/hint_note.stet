@@ -1,13 +1,13 @@
-// Says what a hint did to the drawing. On a phone the sheet may be out of sight and a toast may
-// cover the button, so this floats below the button, or above it if the window ends there.
+// Says what a hint did. On a phone the sheet may be out of sight and a toast may cover the button,
+// so this floats below the button, or above it if the window ends there.
 import widgets/floating
 import ../rules/circuit { Branch }
 import ../rules/correction { Correction }
-import ../session
+import ../session { Hint }
 
 pub view HintNote() {
   <div role="status">
-    if session.last_correction is some(made) { <Note key={made.place()} text={report(made)}/> }
+    if session.last_hint is some(hint) { <Note key={session.hints_given} text={words_for(hint)}/> }
   </div>
 }
 
@@ -23,6 +23,13 @@ view Note(text: Str) {
     <floating.Panel id="hint-note" popup_class="hint-note" anchor={:element(".actions")}>
       {text}
     </floating.Panel>
+  }
+}
+
+fn words_for(hint: Hint) -> Text {
+  match hint {
+    :hookup(hookup) => "{hookup.label()} is a telling hookup. Take a reading."
+    :correction(made) => report(made)
   }
 }
 

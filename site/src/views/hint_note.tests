@@ -124,14 +124,24 @@ fn subject(tab: BrowserTab, is_drawing: Bool) -> List<Text> {
 
 data Said { words: List<Text>, is_drawing: Bool, about: List<Text>, seconds: Int = 0 }
 
-test "every press of Hint says what it did, for as long as that's fresh and true" (
-  starts_with_enough: Bool,
-  rounds: [[Step; 3]; 3],
-) with test_tabs {
+// Each step is taken twice, since the second may put back what the first changed.
+test "every press of Hint says what it did, for as long as that's fresh and true" with test_tabs {
   set_time_limit(5m)
-  tab = if starts_with_enough { open_to_correct() } else { open_tab("/") }
+  (tab, chosen) =
+    (if each(false, true) { open_to_correct() } else { open_tab("/") }, each(Step.all))
   var said: Said? = none
-  for step in rounds.flat_map(round => [Step.hint, round[0], round[1], round[2]]) {
+  for step in [
+    Step.hint,
+    :linger,
+    :hint,
+    chosen,
+    chosen,
+    :linger,
+    :hint,
+    :linger,
+    chosen,
+    :linger,
+  ] {
     if step == :hint and tab.is_disabled(hint) { continue }
     is_drawing = tab.is_visible(css(".enough"))
     step.take(tab)
