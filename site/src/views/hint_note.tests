@@ -159,3 +159,26 @@ test "every press of Hint says what it did, for as long as that's fresh and true
     expect tab.texts(note) == (said?.words else [])
   }
 }
+
+fn scroll_hint_to(tab: BrowserTab, top: F64) {
+  tab.scroll_by(css("html"), 0.0, tab.bounding_box(hint).y - top)
+  wait(1s)
+}
+
+test "with Hint at the window's bottom edge, its note leaves the Bridge buttons free"
+    with test_tabs {
+  set_time_limit(2m)
+  (tab, (width, height)) = (open_tab("/"), each((390, 664), (1024, 700)))
+  tab.resize(width, height)
+  for target in ["Put the black clip on D", "Take a reading"] { tab.click(target) }
+  scroll_hint_to(tab, F64(height) - tab.bounding_box(hint).height)
+  buttons = css(".clips button, .choices button, .actions button")
+  boxes = tab.bounding_boxes(buttons)
+  tab.tap(hint)
+  expect tab.texts(note) == ["Drew 2 kΩ between A and D"]
+  box = tab.bounding_box(note)
+  expect 0.0 <= box.y and box.y + box.height <= F64(height)
+  expect tab.bounding_boxes(buttons) == boxes and not boxes.any(button => button.overlaps(box))
+  tab.tap("Bridge B–C")
+  expect hookup(tab) == "+A −D, bridging B–C"
+}
