@@ -1,5 +1,6 @@
 import test_tabs { BrowserTab, css, open_tab, wait }
 import ../rules/wiring { diode, resistor, reversed_diode, wire }
+import ./spots { click_at, scroll_to }
 
 const hint = css(".take-hint")
 const note = css(".hint-note")
@@ -29,22 +30,45 @@ test "each hint's note replaces the last, and stays for eight seconds" with test
   expect tab.count(note) == 0
 }
 
-test "wherever Hint is in the window, its note is in sight and clear of it" with test_tabs {
+// The bench is in one, two or three columns, and the window may be short.
+const windows = [(320, 568), (390, 664), (568, 320), (844, 390), (1024, 700), (1366, 600)]
+
+// Presses Hint with its top at this height in the window.
+fn expect_note_out_of_the_way(tab: BrowserTab, width: Int, height: Int, top: F64) {
+  scroll_to(tab, hint, top)
+  held = css(".bench, .clips button, .choices button, .actions button, .graph-paper")
+  (button, boxes) = (tab.bounding_box(hint), tab.bounding_boxes(held))
+  click_at(tab, button.x + 80.0, button.y + 10.0)
+  wait(1s)
+  box = tab.bounding_box(note)
+  expect 0.0 <= box.x and box.x + box.width <= F64(width)
+  expect 0.0 <= box.y and box.y + box.height <= F64(height)
+  expect not tab.overflows_horizontally(note) and tab.bounding_boxes(held) == boxes
+  expect not tab.bounding_boxes(css("button:not(.handle), label")).any(it => it.overlaps(box))
+
+  // Pointing at what's under the note fails if the note would take the press.
+  under = css(if box.y < button.y { ".bench" } else { ".caption" })
+  corner = tab.bounding_box(under)
+  tab.point_at(under, box.x + 20.0 - corner.x, box.y + 20.0 - corner.y)
+}
+
+test "wherever Hint is in the window, a hookup's note is in sight and out of the way"
+    with test_tabs {
   set_time_limit(5m)
-  (tab, (width, height)) =
-    (open_to_correct(), each((320, 568), (390, 664), (844, 390), (1366, 600)))
+  (tab, (width, height)) = (open_tab("/"), each(windows))
   tab.resize(width, height)
-  held = css(".actions button, .graph-paper")
+  for above_edge in [20, 46, 90, 120, height / 2, height - 2] {
+    expect_note_out_of_the_way(tab, width, height, F64(height - above_edge))
+  }
+}
+
+test "wherever Hint is in the window, a drawing's note is in sight and out of the way"
+    with test_tabs {
+  set_time_limit(5m)
+  (tab, (width, height)) = (open_to_correct(), each(windows))
+  tab.resize(width, height)
   for top in [F64(height) - 46.0, F64(height) / 2.0, 2.0] {
-    tab.scroll_by(css("html"), 0.0, tab.bounding_box(hint).y - top)
-    wait(1s)
-    (button, boxes) = (tab.bounding_box(hint), tab.bounding_boxes(held))
-    tab.click(hint)
-    wait(1s)
-    box = tab.bounding_box(note)
-    expect 0.0 <= box.x and box.x + box.width <= F64(width) and not box.overlaps(button)
-    expect 0.0 <= box.y and box.y + box.height <= F64(height)
-    expect not tab.overflows_horizontally(note) and tab.bounding_boxes(held) == boxes
+    expect_note_out_of_the_way(tab, width, height, top)
   }
 
   // The last press has left the focus on a button that's unavailable.
@@ -160,18 +184,13 @@ test "every press of Hint says what it did, for as long as that's fresh and true
   }
 }
 
-fn scroll_hint_to(tab: BrowserTab, top: F64) {
-  tab.scroll_by(css("html"), 0.0, tab.bounding_box(hint).y - top)
-  wait(1s)
-}
-
 test "with Hint at the window's bottom edge, its note leaves the Bridge buttons free"
     with test_tabs {
   set_time_limit(2m)
   (tab, (width, height)) = (open_tab("/"), each((390, 664), (1024, 700)))
   tab.resize(width, height)
   for target in ["Put the black clip on D", "Take a reading"] { tab.click(target) }
-  scroll_hint_to(tab, F64(height) - tab.bounding_box(hint).height)
+  scroll_to(tab, hint, F64(height) - tab.bounding_box(hint).height)
   buttons = css(".clips button, .choices button, .actions button")
   boxes = tab.bounding_boxes(buttons)
   tab.tap(hint)
