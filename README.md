@@ -78,6 +78,8 @@ It's written in Stet, whose pages are experimental. It has been tried only in Ch
 - Every press brings up a note that says what was done, for eight seconds. A hookup's note names it,
   even if it was on the bench already, and goes sooner if it's read or the hookup or the tin changes.
   A drawing's note goes sooner if the drawing or the tin changes.
+- A note is below the bench's buttons, or above them all if the window ends there. It hides none of
+  them, moves nothing, and lets a tap or a drag through to what's under it.
 - A place that was put right is marked on the sheet until the drawing changes, or until a reload or
   a change of tin.
 

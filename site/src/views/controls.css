@@ -1,3 +1,4 @@
+.bench-buttons { display: grid; grid-template-columns: minmax(0, 1fr); gap: inherit }
 .clips, .choices, .actions { display: flex; align-items: center; gap: 0.25rem }
 .clips .choices { flex: 1 }
 

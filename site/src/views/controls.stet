@@ -7,23 +7,25 @@ import ../session
 import ./hint_note { HintNote }
 
 pub view Controls() {
-  <div class="clips">
-    <ClipButtons clip={:red} title="Red +"/>
-    <button
-      class="icon ghost"
-      aria-label="Swap the clips"
-      on.click={session.hook_up(session.hooked.reversed())}
-    >
-      <Icon name={icons.arrow_left_right}/>
-    </button>
-    <ClipButtons clip={:black} title="Black −"/>
+  <div class="bench-buttons">
+    <div class="clips">
+      <ClipButtons clip={:red} title="Red +"/>
+      <button
+        class="icon ghost"
+        aria-label="Swap the clips"
+        on.click={session.hook_up(session.hooked.reversed())}
+      >
+        <Icon name={icons.arrow_left_right}/>
+      </button>
+      <ClipButtons clip={:black} title="Black −"/>
+    </div>
+    <LeadButtons/>
+    if session.attempt.is_open {
+      <p class="free">"With the lid off, readings are free. Watch where the current goes."</p>
+    } else {
+      <Actions/>
+    }
   </div>
-  <LeadButtons/>
-  if session.attempt.is_open {
-    <p class="free">"With the lid off, readings are free. Watch where the current goes."</p>
-  } else {
-    <Actions/>
-  }
   <p class="caption" role="status">{caption(session.meter, session.hooked.is_short())}</p>
 }
 

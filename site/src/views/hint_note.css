@@ -12,6 +12,7 @@ div :global(.hint-note) {
   font-size: 0.95rem;
   font-weight: bold;
   text-align: center;
+  pointer-events: none;
 }
 
 @media (forced-colors: active) {

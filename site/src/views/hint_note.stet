@@ -1,5 +1,5 @@
 // Says what a hint did. On a phone the sheet may be out of sight and a toast may cover the button,
-// so this floats below the button, or above it if the window ends there.
+// so this floats below the bench's buttons, or above them all if the window ends there.
 import widgets/floating
 import ../rules/circuit { Branch }
 import ../rules/correction { Correction }
@@ -20,7 +20,7 @@ view Note(text: Str) {
   }
 
   if @is_fresh {
-    <floating.Panel id="hint-note" popup_class="hint-note" anchor={:element(".actions")}>
+    <floating.Panel id="hint-note" popup_class="hint-note" anchor={:element(".bench-buttons")}>
       {text}
     </floating.Panel>
   }

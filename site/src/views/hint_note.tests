@@ -201,3 +201,16 @@ test "with Hint at the window's bottom edge, its note leaves the Bridge buttons 
   tab.tap("Bridge B–C")
   expect hookup(tab) == "+A −D, bridging B–C"
 }
+
+test "a lead can be dragged from a terminal that's under the note" with test_tabs {
+  set_time_limit(2m)
+  tab = open_tab("/")
+  tab.resize(390, 664)
+  scroll_to(tab, hint, 618.0)
+  tab.tap(hint)
+  expect tab.bounding_box(note).overlaps(tab.bounding_box("Terminal D"))
+  tab.finger_down("Terminal D", 23, 42)
+  tab.finger_move("Terminal C", 23, 42)
+  tab.finger_up()
+  expect hookup(tab) == "+A −C, bridging A–B"
+}
