@@ -1,4 +1,5 @@
-import test_tabs { BrowserTab, css, open_tab }
+import test_tabs { BrowserTab, css, open_blank_tab, open_tab, wait }
+import ./spots { scroll_to, tap_at }
 
 with test_tabs
 
@@ -180,4 +181,44 @@ test "the answer that was just shown earns nothing on the next batch" {
   click_each(tab, ["Pry off the lid", "Pry it off"])
   expect tab.texts(css(".outcome h2")) == ["Not quite. One hookup gives it away."]
   expect tab.is_visible(css(".exposing")) and tab.texts(css(".total")) == ["★ 0 of 36"]
+}
+
+fn open_on_phone(width: Int, height: Int) -> BrowserTab {
+  tab = open_blank_tab()
+  tab.add_touch_screen()
+  tab.resize(width, height)
+  tab.visit("/")
+  tab
+}
+
+// The spot is this far below the button's top, and halfway across it.
+fn tap_twice(tab: BrowserTab, target: Str, depth: F64) {
+  box = tab.bounding_box(target)
+  tab.finger_down(target, box.width / 2.0, depth)
+  tab.finger_up()
+  wait(700ms)
+  tap_at(tab, box.x + box.width / 2.0, box.y + depth)
+}
+
+test "a second tap on “Pry it off” doesn't skip the verdict" {
+  set_time_limit(2m)
+  tab = open_on_phone(375, 667)
+  for target in ["Draw between A and B", "Pry off the lid"] { tab.tap(target) }
+  wait(1s)
+  tap_twice(tab, "Pry it off", 6.0)
+  expect tab.texts(css(".lid .title")) == ["Peppermints"]
+  expect tab.texts(css(".outcome h2")) == ["Not quite. One hookup gives it away."]
+  wait(1300ms)
+  tab.tap("Next: Fish Hooks")
+  expect tab.texts(css(".lid .title")) == ["Fish Hooks"]
+}
+
+test "a second tap on “Pry off the lid” doesn't skip the verdict" {
+  set_time_limit(2m)
+  tab = open_on_phone(375, 667)
+  click_each(tab, ["Put the black clip on D", "Take a reading", "2 kΩ", "Draw between A and D"])
+  scroll_to(tab, "Pry off the lid", (667.0 - 44.0) / 2.0)
+  tap_twice(tab, "Pry off the lid", 22.0)
+  expect tab.texts(css(".outcome h2")) == ["That's it, part for part!"]
+  expect tab.count(css(".earned")) == 3
 }

@@ -14,3 +14,8 @@ pub fn click_at(tab: BrowserTab, x: F64, y: F64) {
   tab.pointer_down()
   tab.pointer_up()
 }
+
+pub fn tap_at(tab: BrowserTab, x: F64, y: F64) {
+  tab.finger_down(page, x, y - tab.bounding_box(page).y)
+  tab.finger_up()
+}
