@@ -1,5 +1,5 @@
 import test_tabs { BrowserTab, css, open_blank_tab, open_tab, wait }
-import ./spots { scroll_to, tap_at }
+import ./spots { click_at, scroll_to, tap_at }
 
 with test_tabs
 
@@ -221,4 +221,38 @@ test "a second tap on “Pry off the lid” doesn't skip the verdict" {
   tap_twice(tab, "Pry off the lid", 22.0)
   expect tab.texts(css(".outcome h2")) == ["That's it, part for part!"]
   expect tab.count(css(".earned")) == 3
+}
+
+// The page scrolls as the lid comes off, so any control at all may come up under the finger.
+test "within a second of prying, no tap or click in the window takes the verdict away" {
+  set_time_limit(5m)
+  (width, height) = each((320, 568), (375, 667), (844, 390), (1024, 700), (1366, 1000))
+  (tab, is_right) = (open_on_phone(width, height), each(false, true))
+  if is_right { solve_first_tin(tab) } else { click_each(tab, ["Pry off the lid", "Pry it off"]) }
+  wait(900ms)
+  verdict = tab.bounding_box(css(".outcome"))
+  expect 0.0 <= verdict.y and verdict.y + verdict.height <= F64(height)
+  for box in tab.bounding_boxes(css("button, label")) {
+    (x, y) = (box.x + box.width / 2.0, box.y + box.height / 2.0)
+    if not (0.0 < y < F64(height)) { continue }
+    if width < 1000 { tap_at(tab, x, y) } else { click_at(tab, x, y) }
+    expect tab.count(css("dialog")) == 0 and tab.is_visible(css(".outcome"))
+    expect tab.bounding_box(css(".outcome")) == verdict
+  }
+
+  // None of that has made the second any longer.
+  wait(100ms)
+  tab.tap("Another of these")
+  expect tab.is_visible("BATCH 2")
+}
+
+test "a slow tap that begins within that second leaves the verdict too" {
+  set_time_limit(2m)
+  tab = open_on_phone(375, 667)
+  solve_first_tin(tab)
+  wait(900ms)
+  tab.finger_down("Next: Fish Hooks", 20, 20)
+  wait(200ms)
+  tab.finger_up()
+  expect tab.is_visible(css(".outcome"))
 }
