@@ -43,6 +43,8 @@ It's written in Stet, whose pages are experimental. It has been tried only in Ch
   on the list. A wrong one is shown a hookup that exposes it.
 - Prying is final, whether the drawing is right or wrong. The page asks first, unless the readings
   and the list together show that the drawing is right.
+- For a second after prying, "Next", "Another of these", "Shelf" and "How it works" ignore taps and
+  clicks, so that a second tap can't take the verdict away. The keyboard isn't held up.
 - Par is two more than the readings that the hints need for the unluckiest circuit on the list.
 - A batch of a tin is the same for everyone, and the shelf keeps the most stars from any one batch.
 - Among any ten batches in a row of one tin, batch 1 included, no two behave alike. Circuits behave

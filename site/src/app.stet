@@ -32,11 +32,17 @@ view Page() {
   <div
     class="page dark"
     on.keydown={if @listener.press(event, keys.commands) is some(shortcut) { keys.run(shortcut) }}
+    on.pointerdown={session.begin_press()}
   >
     <header>
       <h1>"Four Terminals, " <em>"One Sealed Tin"</em></h1>
-      <button on.click={@shows_help = true}><Icon name={icons.book_open}/>"How it works"</button>
-      <button class="to-shelf" on.click={@shows_shelf = true}>
+      <button on.click={if not session.is_second_tap(event) { @shows_help = true }}>
+        <Icon name={icons.book_open}/>"How it works"
+      </button>
+      <button
+        class="to-shelf"
+        on.click={if not session.is_second_tap(event) { @shows_shelf = true }}
+      >
         <Icon name={icons.layout_grid}/>
         "Shelf"
         <span class="total">"★ {session.total_stars} of {Tin.all.size * 3}"</span>

@@ -76,9 +76,9 @@ pub var hints_given = 0
 
 // A hint lasts while its hookup waits on the bench to be read, or the sheet is as it was left.
 pub live last_hint = match @hinted {
-  some((:hookup(hookup), left)) if (left.tin, left.batch) == (@tin, @entry.batch)
-    and hookup == @hooked
-    and @meter is none => Hint.hookup(hookup)
+  some((:hookup(hookup), left))
+    if (left.tin, left.batch) == (@tin, @entry.batch) and hookup == @hooked and @meter is none =>
+      Hint.hookup(hookup)
   some((:correction(made), left)) if left == @sheet => Hint.correction(made)
   else => none
 }
@@ -184,7 +184,24 @@ pub fn pry(agreed: Seen) {
   if not change_tin(agreed, (it, chosen) => it.work_on(chosen, work => work.pry())) { return }
   @history.clear()
   if @opened?.verdict is some(:exposed(hookup)) { @hooked = hookup }
+  guard_verdict()
 }
+
+// Prying scrolls to the verdict, so any button may come up under the finger that pried.
+action guard_verdict() {
+  restart if running
+
+  await sleep(1s)
+}
+
+// A press is judged by when it began, since a slow one may end after the second is up.
+var is_press_early = false
+
+pub fn begin_press() { @is_press_early = guard_verdict.running }
+
+// Every button that would replace or cover the verdict has to ignore these. A key's click has a
+// count of 0.
+pub fn is_second_tap(click: PointerEvent) -> Bool { @is_press_early and click.click_count > 0 }
 
 pub fn take_fresh_tin() {
   if change_tin(@seen, (it, chosen) => it.replace(chosen)) { @hooked = first_hookup }

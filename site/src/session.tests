@@ -1,4 +1,4 @@
-import test_tabs { BrowserTab, css, open_tab }
+import test_tabs { BrowserTab, css, open_tab, wait }
 
 with test_tabs
 
@@ -126,9 +126,11 @@ test "one tin that can't be read doesn't cost the stars on the others" {
   expect tab.stored_keys(:unsent).any(key => tab.stored(:unsent, key) == damaged)
 }
 
+// For a second, the verdict's buttons ignore clicks.
 fn pry_anyway(tab: BrowserTab) {
   tab.click("Pry off the lid")
   tab.click("Pry it off")
+  wait(1s)
 }
 
 fn pry_and_replace(tab: BrowserTab, stars: Int) {
@@ -170,6 +172,7 @@ test "a saved tin keeps what an older page put in it, and the next batch is ever
   draw_parts(tab, [("2 kΩ", "A and D")])
   tab.click("Pry off the lid")
   expect tab.is_visible("That's it, part for part!")
+  wait(1s)
 
   newcomer = open_tab("/", browser: "newcomer")
   pry_anyway(newcomer)
@@ -294,6 +297,7 @@ test "the largest tin can be played to its end" {
   draw_first_treacle(tab)
   tab.click("Pry off the lid")
   expect tab.texts(css(".earned")) == ["Solved", "Within par"]
+  wait(1s)
   tab.click("Another of these")
   expect tab.texts(css(".tally")) == ["0 readings · par 10"]
 }

@@ -1,4 +1,4 @@
-import test_tabs { BrowserTab, css, open_tab }
+import test_tabs { BrowserTab, css, open_tab, wait }
 
 with test_tabs
 
@@ -29,6 +29,7 @@ test "Hint shows its price until one has been taken on the batch in hand" {
   }
 
   expect tab.texts(css(".total")) == ["★ 2 of 36"]
+  wait(1s)
   tab.click("Another of these")
   expect tab.texts(hint) == ["Hint (costs a star)"]
 }

@@ -179,6 +179,7 @@ test "both kinds of hint cost one star between them, and the next batch starts a
   tab.click(hint)
   expect drawn(tab) == ["1 kΩ between A and D", "3 kΩ between B and D"]
   expect stars_on_prying(tab) == 2
+  wait(1s)
   tab.click("Another of these")
   tab.click("Hint (costs a star)")
   expect hookup(tab) != first_hookup and drawn(tab).is_empty()
@@ -250,6 +251,7 @@ test "the mark lasts until the drawing changes, in any tab, and stays on its own
     "Pry off the lid;Pry it off;Next: Fish Hooks",
   ).split(';') {
     other.click(target)
+    wait(1s)
   }
 
   expect marked(tab) is none and drawn(tab).is_empty()

@@ -28,11 +28,17 @@ pub view Outcome(opened: Opened) {
       "."
     </p>
     <div class="row">
-      <button class.primary={not is_right} on.click={session.take_fresh_tin()}>
+      <button
+        class.primary={not is_right}
+        on.click={if not session.is_second_tap(event) { session.take_fresh_tin() }}
+      >
         "Another of these"
       </button>
       if session.tin.next() is some(next) {
-        <button class.primary={is_right} on.click={session.choose_tin(next)}>
+        <button
+          class.primary={is_right}
+          on.click={if not session.is_second_tap(event) { session.choose_tin(next) }}
+        >
           "Next: {next.title}"
         </button>
       }

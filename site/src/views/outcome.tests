@@ -22,6 +22,7 @@ test "a right drawing earns its stars, and the tin shows what was inside" {
   expect tab.texts(css(".insides text")) == ["2 kΩ"]
   expect tab.attribute(css(".insides .copper"), "d") == "M145 80L145 280"
   expect tab.texts(css(".inventory")) == ["Inside: 2 kΩ between A and D."]
+  wait(1s)
   tab.click("Next: Fish Hooks")
   expect tab.texts(css(".lid .title")) == ["Fish Hooks"] and tab.count(css(".inked, .insides")) == 0
   expect tab.is_disabled("Undo")
@@ -177,6 +178,7 @@ test "the answer that was just shown earns nothing on the next batch" {
   tab = open_tab("/")
   click_each(tab, ["Pry off the lid", "Pry it off"])
   expect tab.texts(css(".inventory")) == ["Inside: 2 kΩ between A and D."]
+  wait(1s)
   click_each(tab, ["Another of these", "2 kΩ", "Draw between A and D"])
   click_each(tab, ["Pry off the lid", "Pry it off"])
   expect tab.texts(css(".outcome h2")) == ["Not quite. One hookup gives it away."]
@@ -255,4 +257,17 @@ test "a slow tap that begins within that second leaves the verdict too" {
   wait(200ms)
   tab.finger_up()
   expect tab.is_visible(css(".outcome"))
+}
+
+test "that second doesn't hold up the keys or the bench, or come back with the verdict" {
+  set_time_limit(2m)
+  tab = open_tab("/")
+  solve_first_tin(tab)
+  click_each(tab, ["Put the black clip on C", css(".to-shelf")])
+  expect tab.texts(css(".readout")) == ["0 mA"] and tab.count(css("dialog")) == 0
+  tab.press_in("Next: Fish Hooks", "enter")
+  expect tab.texts(css(".lid .title")) == ["Fish Hooks"]
+  wait(1s)
+  click_each(tab, [css(".to-shelf"), "Peppermints", "Another of these"])
+  expect tab.is_visible("BATCH 2")
 }

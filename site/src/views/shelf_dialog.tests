@@ -1,4 +1,4 @@
-import test_tabs { BrowserTab, css, open_tab }
+import test_tabs { BrowserTab, css, open_tab, wait }
 
 with test_tabs
 
@@ -30,6 +30,7 @@ test "a triangle is accepted for a star, and its stars show on the shelf" {
   tab.click("Pry it off")
   expect tab.is_visible("Different inside, and just as right!")
   expect tab.texts(css(".total")) == ["★ 3 of 36"]
+  wait(1s)
   tab.click(css(".to-shelf"))
   expect tab.texts(css(".best"))[6..9] == ["☆☆☆", "★★★", "☆☆☆"]
 }

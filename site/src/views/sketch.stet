@@ -89,7 +89,9 @@ view Sheet() {
       for branch in session.drawing.branches {
         <Inked branch={branch} route={route(branch.place, has_tag)}/>
       }
-      if session.last_hint is some(:correction(made)) { <Mark route={route(made.place(), has_tag)}/> }
+      if session.last_hint is some(:correction(made)) {
+        <Mark route={route(made.place(), has_tag)}/>
+      }
       <Current circuit={session.drawing} hookup={session.hooked} has_tag={has_tag}/>
       if session.hooked.yellow is some(span) { <path class="spare yellow" d={lead_path(span)}/> }
       if session.hooked.green is some(span) { <path class="spare green" d={lead_path(span)}/> }

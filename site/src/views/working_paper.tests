@@ -240,6 +240,7 @@ test "the working costs no star, and the tin's goes when the next lid is on" {
   expect volts(tab, "tin") == "8 V, floating, floating, 0 V" and tab.count(css(".differs")) == 0
   expect tab.texts(css("td .of-tin")) == tab.texts(css("td .of-drawing"))
   expect sum(tab, "tin") == sum(tab, "drawing") and sum(tab, "tin").has("12 ÷ (1 + 2) = 4 mA")
+  wait(1s)
   tab.click("Another of these")
   expect tab.count(css(".of-tin")) == 0 and tab.is_checked("Show the working")
 }
