@@ -126,6 +126,53 @@ test "one tin that can't be read doesn't cost the stars on the others" {
   expect tab.stored_keys(:unsent).any(key => tab.stored(:unsent, key) == damaged)
 }
 
+const warning = "Some of your saved work couldn't be read."
+
+// Solves Peppermints, takes a reading on Fish Hooks, and returns what's saved.
+fn work_on_two_tins(tab: BrowserTab) -> Text {
+  for target in ["Put the black clip on D", "Take a reading"] { tab.click(target) }
+  draw_parts(tab, [("2 kΩ", "A and D")])
+  tab.click("Pry off the lid")
+  wait(1s)
+  for target in ["Next: Fish Hooks", "Take a reading"] { tab.click(target) }
+  expect tab.texts(css(".total, .meter")) == ["★ 3 of 36", "4 mA"]
+  tab.stored(:unsent, "sealed-tin") else panic("nothing was saved")
+}
+
+fn take_down(tab: BrowserTab, tin: Str) {
+  tab.click(css(".to-shelf"))
+  tab.click(css(".tin", text: tin))
+}
+
+test "a save that's cut short in its second tin keeps the first" {
+  tab = open_tab("/")
+  save = work_on_two_tins(tab)
+  cut = save.first_bytes(save.size - 20)
+  tab.store(:unsent, "sealed-tin", cut)
+  tab.reload()
+  expect tab.is_visible(warning)
+  expect tab.texts(css(".total, .lid .title, .meter")) == ["★ 3 of 36", "Fish Hooks"]
+  take_down(tab, "Peppermints")
+  expect tab.count(css(".lid.off")) == 1
+    and tab.texts(css(".inked text, .meter")) == ["2 kΩ", "4 mA"]
+  take_down(tab, "Fish Hooks")
+  tab.click("Take a reading")
+  tab.reload()
+  expect tab.texts(css(".total, .meter")) == ["★ 3 of 36", "4 mA"] and not tab.is_visible(warning)
+  expect tab.stored_keys(:unsent).any(key => tab.stored(:unsent, key) == cut)
+}
+
+test "a save that's cut short in its first tin starts both again" {
+  tab = open_tab("/")
+  tab.store(:unsent, "sealed-tin", work_on_two_tins(tab).first_bytes(60))
+  tab.reload()
+  expect tab.is_visible(warning) and tab.texts(css(".total")) == ["★ 0 of 36"]
+  for tin in ["Peppermints", "Fish Hooks"] {
+    take_down(tab, tin)
+    expect tab.texts(css(".lid .title")) == [tin] and tab.count(css(".lid.off, .meter")) == 0
+  }
+}
+
 // For a second, the verdict's buttons ignore clicks.
 fn pry_anyway(tab: BrowserTab) {
   tab.click("Pry off the lid")
