@@ -246,6 +246,16 @@ test "all of an older page's work is carried over, and doesn't come back over ne
   expect tab.texts(css(".total")) == ["★ 2 of 36"]
 }
 
+test "an older page's work doesn't come back in place of a save that's cut short" {
+  tab = open_saved(older_save.replace(`"best":0`, `"best":2`))
+  tab.click("Take a reading")
+  save = tab.stored(:unsent, "sealed-tin") else panic("nothing was saved")
+  tab.store(:unsent, "sealed-tin", save.first_bytes(each(0, 1, 60)))
+  tab.reload()
+  expect tab.is_visible(warning) and tab.is_visible("BATCH 1")
+  expect tab.texts(css(".total, .meter")) == ["★ 0 of 36"]
+}
+
 // A page that counted shorts wrote this, after +A −B bridging A–B, and then +A −D.
 const save_with_a_short = `{"tin":"peppermints","entries":[["peppermints",{"batch":1,"attempt":{`
   + `"contents":{"branches":[{"place":"ad","part":{"resistor":2},"is_reversed":false}]},`

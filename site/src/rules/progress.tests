@@ -1,4 +1,5 @@
 import json
+import sim
 import ./circuit { Circuit }
 import ./hookup { useful_hookups }
 
@@ -49,7 +50,15 @@ test "a save that holds an impossible circuit, hookup or score isn't read" {
   }
 }
 
-type Damage = intact | unknown_tin | bad_part | bad_hookup | bad_stars | missing_field | not_a_pair
+type Damage =
+  | intact
+  | unknown_tin
+  | bad_part
+  | bad_hookup
+  | bad_stars
+  | missing_field
+  | not_a_pair
+  | torn
 
 fn Damage.done_to(self, entry: Str) -> Text {
   match self {
@@ -60,6 +69,7 @@ fn Damage.done_to(self, entry: Str) -> Text {
     :bad_stars => entry.replace(`"best":3`, `"best":4`)
     :missing_field => entry.replace(`"contents"`, `"stuffing"`)
     :not_a_pair => "null"
+    :torn => copy entry.first_bytes(entry.size / 2)
   }
 }
 
@@ -163,4 +173,44 @@ test "work on two tins agrees with a plain model of each" (steps: List<(Bool, St
 
     expect progress.total_stars() == models[0].best + models[1].best
   }
+}
+
+// A tin's part ends with the brace that closes its work.
+fn expect_whole_tins_kept(progress: Progress, size: Int) {
+  cut = json.encode(progress).first_bytes(size)
+  found = read_save(cut) else Progress()
+  expect is_damaged(cut)
+  for tin in Tin.all {
+    is_whole = cut.contains(json.encode((tin, progress.entry(tin))).trim_suffix("]"))
+    expect found.entries.get(tin) == (if is_whole { progress.entries.get(tin) } else { none })
+  }
+
+  expect found.tin
+    == (if cut.contains(json.encode(progress.tin)) { progress.tin } else { :peppermints })
+}
+
+type EarlyTin = Tin where Int(it) < 3
+
+test "a save of any work that's cut short keeps just the tins that are whole" (
+  steps: List<(EarlyTin, Step)>,
+  chosen: Tin,
+) {
+  var progress = Progress()
+  for (tin, step) in steps { play(edit progress, tin, step) }
+  progress.tin = chosen
+  expect_whole_tins_kept(progress, Sim.below(json.encode(progress).size))
+}
+
+// Several fields have defaults, so a part that's nearly whole could pass for other work.
+test "wherever the cut falls, each tin is just as it was, or fresh" {
+  set_time_limit(2m)
+  var progress = Progress()
+  for tin in [Tin.pear_drops, :peppermints, :fish_hooks] {
+    for step in [Step.pry, :swap, :measure(2), :hint, :draw(true), :pry] {
+      play(edit progress, tin, step)
+    }
+  }
+
+  progress.tin = :fish_hooks
+  for size in 0..json.encode(progress).size { expect_whole_tins_kept(progress, size) }
 }
