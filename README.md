@@ -54,7 +54,8 @@ It's written in Stet, whose pages are experimental. It has been tried only in Ch
   That one tin may differ from everyone else's, or behave like a batch near it. The next batch is
   the one that everyone gets.
 - Work is saved as it's done, and outlasts a crash of the browser. If a tin's saved work can't be
-  read, that tin starts again, the others are kept, and the page says so.
+  read, that tin starts again, the others are kept, and the page says so. So a save that's cut short
+  keeps each tin whose part is whole, exactly as it was.
 - A save that was edited by hand is trusted, even with a batch number that play can't reach.
 - All tabs show the same tin. A click on work that another tab has just changed does nothing, and
   says so.
@@ -169,7 +170,7 @@ the rules marked † rely on its having a circuit that behaves like the tin.
   for going over par and one for taking a hint. That pressing Hint counts as one is only tested.
 - A tin's best never falls, even when it's swapped for the next batch, and rises only to the stars
   that have been earned. The total is the sum of the bests. A saved best is taken on trust, and is
-  lost if that tin's saved work can't be read. A save that's cut short loses them all.
+  lost if that tin's saved work can't be read.
 - Measuring, drawing, taking a hint and prying never change what's in the tin, its batch, or the
   work on any other tin. They never take back a reading or a hint, and once the lid is off they
   change nothing. That the shelf does record each of them on a sealed tin is only tested.
@@ -209,8 +210,8 @@ The other proofs are about calls that return.
 - That hints for the drawing lead to the nearest circuit, and take the places in the order given
   above. That pressing Hint records its price, and leaves the bench and the tool alone. Two tins that
   behave alike are seen to get the same hints.
-- Recording and saving work, against a plain model of two tins, and reading a damaged save. That
-  work outlasts a crash was tried by hand.
+- Recording and saving work, against a plain model of two tins, and reading a damaged save,
+  including one that's cut short at any byte. That work outlasts a crash was tried by hand.
 - All that the page shows and does, including the drawing tools, Undo, the questions before prying,
   Hint's price, tip, note and mark, that the notebook shows every line, the moving dots, dragging,
   touch, the keys, two tabs and a phone's width. So are the working's words, its switch, and that it

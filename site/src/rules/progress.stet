@@ -75,17 +75,40 @@ pub fn is_damaged(save: Str) -> Bool { json.try_decode<Progress>(save) is none }
 
 // A tin that can't be read starts again, and doesn't take the others with it.
 pub fn read_save(save: Str) -> Progress? {
+  // Otherwise the page would fall back on what an older page saved.
+  claim result is not none
+
   if json.try_decode<Progress>(save) is some(whole) { return whole }
-  document = json.parse(save) catch _ { return none }
+
+  // A damaged save may not even be JSON, so each tin's part is found by its name.
   var progress = Progress()
-  if json.try_decode<Tin>(document.at("tin").json()) is some(tin) { progress.tin = tin }
-  for item in try document.at("entries").as_list() {
-    // It's read as a save of its own, since only a whole save has its older layouts upgraded.
-    alone = json.try_decode<Progress>(`{"entries":[` + item.json() + "]}") else continue
-    for tin, entry in alone.entries { progress.entries[tin] = entry }
+  for tin in Tin.all {
+    name = json.encode(tin)
+    pieces = save.split_text(name)
+    for index in 1..pieces.size {
+      if pieces[index - 1].trim_end().ends_with(":") { progress.tin = tin }
+      work = through_first_object(pieces[index]) else continue
+
+      // It's read as a save of its own, since only a whole save has its older layouts upgraded.
+      alone = json.try_decode<Progress>(`{"entries":[[` + name + work + "]]}") else continue
+      if alone.entries.get(tin) is some(entry) { progress.entries[tin] = entry }
+    }
   }
 
   progress
+}
+
+// Returns none if the text ends before that object does. No string in a save has a brace in it.
+fn through_first_object(text: Str) -> Str? {
+  var depth = 0
+  for index, byte in text.bytes {
+    if byte == '{' { depth += 1 }
+    if byte != '}' { continue }
+    depth -= 1
+    if depth == 0 { return text.first_bytes(index + 1) }
+  }
+
+  none
 }
 
 pub fn Progress.entry(self, tin: Tin) -> Entry {
