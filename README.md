@@ -216,6 +216,8 @@ The other proofs are about calls that return.
   Hint's price, tip, note and mark, that the notebook shows every line, the moving dots, dragging,
   touch, the keys, two tabs and a phone's width. So are the working's words, its switch, and that it
   fits and moves nothing at widths of 390, 1024 and 1366.
+- That Hint's note is in sight and out of the way, in six sizes of window, and that a second tap
+  leaves the verdict on screen, in five.
 - That the page can be seen in forced colors. test/forced_colors.py compares screenshots in both
   high-contrast themes and automatic dark mode, all emulated, with ordinary ones.
 
@@ -225,6 +227,11 @@ The other proofs are about calls that return.
   parts in one place. Any other edit by hand is trusted, such as to the stars, the contents or the
   batch. A batch of 0 or less opens, and at 2^63 − 1 "Another of these" fails with an error.
 - The answer is in the browser's storage, so the lid only stops those who want it to.
+- Two tabs that save at almost the same instant can lose one change.
+- After storage has been full, one of two tabs may stay unable to save, and says so.
+- Work done in a tab that's still running a much older page may be dropped.
+- A window too short for the bench's buttons and a note on either side, such as 320 × 256, can have
+  the note lie over some of them. Taps still reach them.
 
 ## The code
 
@@ -240,6 +247,7 @@ The other proofs are about calls that return.
   exactly, groups and currents that each guess is worked out rightly, and guesses that one of them
   is right. They rely on five nodes and at most twelve branches.
 - site/src/session.stet has the page's state, and site/src/views draws it.
+- test has a script that drives Chromium itself, since a page test can't force colors.
 
 It uses Stet's look, icons, dialogs, toasts, tooltips, shortcuts, floating panel, data table and
 undo. The shelf is a dialog in place of widgets/tabs or widgets/menus, since it's a grid of twelve
