@@ -24,47 +24,47 @@ It's written in Stet, whose pages are experimental. It has been tried only in Ch
 
 ## The rules
 
+### Circuits
+
 - Parts are ideal. A wire has no resistance, a resistor has 1, 2, 3 or 6 kΩ, and a diode is a wire
   one way and a gap the other.
 - A part joins two terminals, or in three of the tins a terminal and a hidden solder tag. No two
-  parts join the same pair. A tin never holds a part that no hookup could detect.
+  parts join the same pair.
 - The battery gives 12 V through 1 kΩ of its own. The meter is in series with it, and shows
   milliamps as an exact fraction.
-- A hookup is the two clips on different terminals, and up to two spare leads. One that makes the
-  same connections as an earlier reading isn't counted again.
-- A short is a hookup whose spare leads, one or both, join the two clips. It's free: the meter shows
+- A hookup is the two clips on different terminals, and up to two spare leads.
+- Two circuits behave alike if every hookup reads the same for both, however they're wired.
+
+### Readings and the notebook
+
+- While the lid is on, the whole page gives away nothing about the tin that its list of parts and
+  the counted readings haven't.
+- Repeats and shorts aren't counted. A repeat makes the same connections as an earlier reading. A
+  short is a hookup whose spare leads, one or both, join the two clips. For a short the meter shows
   12 mA at once, and there's no reading to take. A hookup that reads 12 mA because of a wire or a
-  diode in the tin is no short. A short that an older page saved keeps its line, and still counts.
-- While the lid is on, the meter gives away nothing about the tin that a counted reading hasn't.
+  diode in the tin is no short.
 - The notebook shows all its lines in one list, oldest first, with no pages.
-- The notebook's count of ways to wire the list includes circuits with a part that can't be
-  detected, though no tin holds one. So a student may be sure before there are "enough readings".
-- A drawing is right if it reads the same as the tin for every hookup, even with parts that aren't
-  on the list. A wrong one is shown a hookup that exposes it.
+- A tin never holds a part that no hookup could detect, but the notebook's count of ways to wire the
+  list includes circuits that do. So a student may be sure before there are "enough readings".
+
+### Prying and stars
+
+- A drawing is right if it behaves like the tin, even with parts that aren't on the list. A wrong
+  one is shown a hookup that exposes it.
 - Prying is final, whether the drawing is right or wrong. The page asks first, unless the readings
   and the list together show that the drawing is right.
-- For a second after prying, "Next", "Another of these", "Shelf" and "How it works" ignore taps and
-  clicks, so that a second tap can't take the verdict away. The keyboard isn't held up.
-- Par is two more than the readings that the hints need for the unluckiest circuit on the list.
-- A batch of a tin is the same for everyone, and the shelf keeps the most stars from any one batch.
-- Among any ten batches in a row of one tin, batch 1 included, no two behave alike. Circuits behave
-  alike if every hookup reads the same for both, however they're wired. Batches never run out, and
-  a circuit may come back ten batches later, which is a long enough wait.
-- A tin in your saved work keeps its contents, readings and drawing, even if an older page filled it.
-  That one tin may differ from everyone else's, or behave like a batch near it. The next batch is
-  the one that everyone gets.
-- Work is saved as it's done, and outlasts a crash of the browser. If a tin's saved work can't be
-  read, that tin starts again, the others are kept, and the page says so. So a save that's cut short
-  keeps each tin whose part is whole, exactly as it was.
-- A save that was edited by hand is trusted, even with a batch number that play can't reach.
-- All tabs show the same tin. A click on work that another tab has just changed does nothing, and
-  says so.
-- Where wires or diodes are side by side, the laws don't say how they share the current. The moving
-  dots show one lawful way, which is the same for the same parts, in the tin or in a drawing.
-- In a high-contrast theme the bench, the sheet and the pictures of parts keep their own colors, and
-  the rest takes the theme's. Automatic dark mode changes nothing.
+- A right drawing earns a star, with another for keeping to par and a third for taking no hints. Par
+  is two more than the readings that the hints need for the unluckiest circuit on the list.
+- The shelf keeps the most stars from any one batch of each tin.
 
-**Hints**
+### Batches
+
+- An opened tin can be swapped for its next batch. A batch is the same for everyone, and batches
+  never run out.
+- Among any ten batches in a row of one tin, batch 1 included, no two behave alike. A circuit may
+  come back ten batches later, which is a long enough wait.
+
+### Hints
 
 - A hint takes one press. Until there are enough readings it sets up a telling hookup, and after
   that it puts one place in the drawing right. The button's tip says which comes next.
@@ -78,31 +78,59 @@ It's written in Stet, whose pages are experimental. It has been tried only in Ch
   one that's the fewest changes from the drawing, passing over any with a part that can't be detected.
 - With enough readings, Hint is unavailable just when the drawing would be judged right, even if it
   has other parts than the tin, or one that does nothing. That takes ten presses at most.
-- Every press brings up a note that says what was done, for eight seconds. A hookup's note names it,
-  even if it was on the bench already, and goes sooner if it's read or the hookup or the tin changes.
-  A drawing's note goes sooner if the drawing or the tin changes.
-- A note is below the bench's buttons, or above them all if the window ends there. It hides none of
-  them, moves nothing, and lets a tap or a drag through to what's under it.
-- A place that was put right is marked on the sheet until the drawing changes, or until a reload or
-  a change of tin.
+- Every press brings up a note that says what was done. A hookup's note names it, even if it was on
+  the bench already. A place that was put right is also marked on the sheet.
+- A note stays for eight seconds at most. A note or a mark goes at a reload or a change of tin. A
+  hookup's note also goes when the hookup is read or changed, and a drawing's note and mark go when
+  the drawing changes.
 
-**The working**
+### The working and the moving dots
 
-- "Show the working" is off at first, and stays as it's set, for every tin and in every tab. It gives
-  the drawing's working for the hookup on the bench, and the tin's beside it once the lid is off. It
-  takes no reading and costs no star. Voltages and currents that differ between the two are marked ≠.
+- "Show the working" gives the drawing's working for the hookup on the bench, and the tin's beside
+  it once the lid is off. It takes no reading and costs no star. Voltages and currents that differ
+  between the two are marked ≠.
 - Voltages are counted from the black clip. A point is "floating" if the laws allow it more than one.
 - No current goes round a loop without passing through the battery. A wire, lead or diode is "shared"
-  if the laws still allow it more than one current, and a diode that can carry none is "off". The
-  moving dots agree with every current that's given. They run along the parts, and not the leads.
+  if the laws still allow it more than one current, as when they're side by side. A diode that can
+  carry none is "off".
+- The moving dots agree with every current that's given, and show one lawful way to split those
+  that are shared. They run along the parts, and not the leads.
 - The sum leaves out the resistors that carry no current. Wires, leads, and diodes that aren't off
   join their ends, even at 0 mA. Each step takes two values, in series or in parallel. If steps can't
   get down to one value there are none, and the resistance is the red clip's voltage over the
   battery's current.
-- The same parts give the same working, in the tin or in a drawing, in whatever order they were
-  drawn.
+- The same parts give the same working and the same dots, in the tin or in a drawing, in whatever
+  order they were drawn.
+
+### Saved work and tabs
+
+- Work is saved in the browser as it's done, and outlasts a crash of the browser.
+- If a tin's saved work can't be read, that tin starts again, the others are kept, and the page says
+  so. So a save that's cut short keeps each tin whose part is whole, exactly as it was.
+- A save is checked as it's read, for an impossible part, hookup or number of stars, and for two
+  parts in one place. Any other edit by hand is trusted, such as to the stars or the contents, or a
+  batch number that play can't reach.
+- A saved tin keeps its contents, readings and drawing, even if an older page saved it. So that one
+  tin may differ from everyone else's, or behave like a batch near it, and a short that was counted
+  then keeps its line and still counts. The next batch is the one that everyone gets.
+- All tabs show the same tin. A click on work that another tab has just changed does nothing, and
+  says so.
+- "Show the working" is off at first, and stays as it's set, for every tin and in every tab.
+
+### Layout and taps
+
+- A hint's note is below the bench's buttons, or above them all if the window ends there. It hides
+  none of them, moves nothing, and lets a tap or a drag through to what's under it.
 - The working is below the bench's buttons and the sheet, and never moves them. For that, once it
   has been shown, the page keeps a window's height of room below the sheet until it's reloaded.
+- For a second after prying, "Next", "Another of these", "Shelf" and "How it works" ignore taps and
+  clicks, so that a second tap can't take the verdict away. The keyboard isn't held up.
+
+### Themes
+
+- In a high-contrast theme the bench, the sheet and the pictures of parts keep their own colors, and
+  the rest takes the theme's.
+- With a dark system theme, the browser's automatic dark mode changes nothing.
 
 ## What's proved
 
@@ -203,8 +231,8 @@ The other proofs are about calls that return.
   would do. Generated circuits are checked against a model that tries every order. Their voltages
   and currents are compared with two more models, which use other methods.
 - That the same parts give the same working in any order, and that the moving dots agree with it.
-- That the tin's working isn't shown while the lid is on. Two sealed tins with the same notebook are
-  compared on screen.
+- That the rest of the page, and the working in particular, keeps a sealed tin's secret as the meter
+  does. Two sealed tins with the same notebook are compared on screen.
 - Par and the choice of hookups to hint at, by playing out every circuit that each tin's list allows.
   That such a hint always rules something out is also tested on generated circuits.
 - That hints for the drawing lead to the nearest circuit, and take the places in the order given
@@ -219,19 +247,21 @@ The other proofs are about calls that return.
 - That Hint's note is in sight and out of the way, in six sizes of window, and that a second tap
   leaves the verdict on screen, in five.
 - That the page can be seen in forced colors. test/forced_colors.py compares screenshots in both
-  high-contrast themes and automatic dark mode, all emulated, with ordinary ones.
+  high-contrast themes, and in automatic dark mode with a dark system theme, with ordinary ones. The
+  themes are emulated.
 
 ## Limits
 
-- A save is checked as it's read, for an impossible part, hookup or number of stars, and for two
-  parts in one place. Any other edit by hand is trusted, such as to the stars, the contents or the
-  batch. A batch of 0 or less opens, and at 2^63 − 1 "Another of these" fails with an error.
+- A batch that was edited by hand to 0 or less opens, and at 2^63 − 1 "Another of these" fails with
+  an error.
 - The answer is in the browser's storage, so the lid only stops those who want it to.
 - Two tabs that save at almost the same instant can lose one change.
 - After storage has been full, one of two tabs may stay unable to save, and says so.
 - Work done in a tab that's still running a much older page may be dropped.
 - A window too short for the bench's buttons and a note on either side, such as 320 × 256, can have
   the note lie over some of them. Taps still reach them.
+- With Chromium's Auto Dark Mode flag on and a light system theme, the sheet's parts are navy on near
+  black.
 
 ## The code
 
