@@ -1,4 +1,5 @@
 import test_tabs { css, open_tab }
+import ./student { clip, open_tin, take_down, take_reading }
 
 with test_tabs
 
@@ -40,12 +41,8 @@ test "a short shows at once, and can't be counted, whether it takes one lead or 
 
 // Fuse Wire has a wire between B and C.
 test "a wire in the tin is no short, so it has to be read, and counts" {
-  tab = open_tab("/")
-  tab.click(css(".to-shelf"))
-  for target in ["Fuse Wire", "Put the black clip on C", "Put the red clip on B"] {
-    tab.click(target)
-  }
-
+  tab = open_tin("Fuse Wire")
+  clip(tab, "B", "C")
   expect tab.texts(css(".readout")) == ["not read yet"]
   tab.click("Take a reading")
   expect tab.texts(css(".readout, .meter, .likeness")) == ["12 mA", "12 mA", "like a wire"]
@@ -102,8 +99,8 @@ test "the keys do what the help says, but not while it's open" {
 test "the page fits a phone, even with long fractions in the notebook" {
   tab = open_tab("/")
   tab.resize(360, 740)
-  tab.click(css(".to-shelf"))
-  for target in ["Bridge Mints", "Put the black clip on C", "Take a reading"] { tab.click(target) }
+  take_down(tab, "Bridge Mints")
+  take_reading(tab, "A", "C")
   expect not tab.overflows_horizontally(css("html"))
   expect not tab.overflows_horizontally(css(".readings"))
 }

@@ -1,10 +1,7 @@
-import test_tabs { BrowserTab, css, open_blank_tab, open_tab }
+import test_tabs { css, open_blank_tab, open_tab }
+import ../student { click_each, hookup_shown }
 
 with test_tabs
-
-fn hookup_shown(tab: BrowserTab) -> Text {
-  (tab.attribute(css(".bench svg"), "aria-label") else "").replace("The tin, hooked up ", "")
-}
 
 test "clips and spare leads are dragged to their terminals, and drawn there" {
   tab = open_tab("/")
@@ -20,7 +17,7 @@ test "clips and spare leads are dragged to their terminals, and drawn there" {
 
 test "two taps do what a drag does, and Escape puts down what was picked up" {
   tab = open_tab("/")
-  for target in ["The black clip", "Terminal D", "Terminal B", "Terminal C"] { tab.click(target) }
+  click_each(tab, ["The black clip", "Terminal D", "Terminal B", "Terminal C"])
   expect hookup_shown(tab) == "+A −D, bridging B–C"
   tab.click("The red clip")
   tab.press("escape")

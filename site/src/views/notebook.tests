@@ -3,6 +3,7 @@ import test_tabs { css, open_tab }
 import ../rules/hookup { Hookup, every_hookup, span_label, useful_hookups }
 import ../rules/shelf { Tin }
 import ../rules/solver { reading }
+import ../student { click_each, open_tin, save_key, take_reading }
 
 with test_tabs
 
@@ -10,9 +11,7 @@ with test_tabs
 test "the notebook lists each reading, and checks the drawing against it" {
   tab = open_tab("/")
   expect tab.texts(css(".suspects p")) == ["18 of 18 ways to wire the list still fit."]
-  for target in ["Take a reading", "Bridge B–D", "Take a reading", "Draw between A and D"] {
-    tab.click(target)
-  }
+  click_each(tab, ["Take a reading", "Bridge B–D", "Take a reading", "Draw between A and D"])
 
   expect tab.texts(css(".recall span")) == ["+A", "−B", "+A", "−B", "B–D"]
   expect tab.texts(css(".meter")) == ["0 mA", "4 mA"]
@@ -25,7 +24,7 @@ test "the notebook lists each reading, and checks the drawing against it" {
 
 test "a hookup can be recalled, and isn't counted twice" {
   tab = open_tab("/")
-  for target in ["Take a reading", "Swap the clips", "Hook up +A −B again"] { tab.click(target) }
+  click_each(tab, ["Take a reading", "Swap the clips", "Hook up +A −B again"])
   expect tab.texts(css(".readout")) == ["0 mA"] and tab.is_disabled("Take a reading")
   expect tab.texts(css(".tally")) == ["1 reading · par 5"]
   expect tab.count(css(".enough")) == 0
@@ -46,9 +45,7 @@ test "hints lead to the answer, and then run out" {
 
 // The wire joins B and C, so the two resistors from A can change places.
 test "there are enough readings once the circuits that fit all behave alike" {
-  tab = open_tab("/")
-  tab.click(css(".to-shelf"))
-  tab.click("Fuse Wire")
+  tab = open_tin("Fuse Wire")
   for _ in 0..4 {
     if tab.is_visible(css(".enough")) { break }
     tab.click(css(".take-hint"))
@@ -63,17 +60,11 @@ test "there are enough readings once the circuits that fit all behave alike" {
 
 test "a long notebook shows every reading beside its hookup, in one list" {
   set_time_limit(2m)
-  tab = open_tab("/")
-  tab.click(css(".to-shelf"))
-  tab.click("Shortbread")
+  tab = open_tin("Shortbread")
   var labels = List<Text>(), meters = List<Text>()
   for index, hookup in useful_hookups[..30] {
     bridged = hookup.leads().map(lead => span_label(lead.place))
-    tab.click("Put the red clip on {hookup.red.label}")
-    tab.click("Put the black clip on {hookup.black.label}")
-    for span in bridged { tab.click("Bridge {span}") }
-    tab.click("Take a reading")
-    for span in bridged { tab.click("Bridge {span}") }
+    take_reading(tab, hookup.red.label, hookup.black.label, bridging: bridged.map(it => it[..]))
     labels += ["+{hookup.red.label}", "−{hookup.black.label}"] + bridged
     meters.push("{reading(Tin.shortbread.contents(1), hookup).text()} mA")
 
@@ -107,7 +98,7 @@ test "the longest notebook has every line on the paper, with nothing to scroll i
   tab.resize(each(390, 1366), 800)
   tab.store(
     :unsent,
-    "sealed-tin",
+    save_key,
     `{"tin":"shortbread","entries":[["shortbread",{"attempt":` + attempt + "}]]}",
   )
 

@@ -1,28 +1,22 @@
 import test_tabs { BrowserTab, css, open_blank_tab, open_tab, wait }
 import ./spots { click_at, scroll_to, tap_at }
+import ../student {
+  click_each, draw, open_tin, pry, pry_anyway, read_hints_until_enough, take_down, take_reading,
+  work_out_peppermints,
+}
 
 with test_tabs
-
-fn click_each(tab: BrowserTab, targets: [Str]) {
-  for target in targets { tab.click(target) }
-}
-
-fn solve_first_tin(tab: BrowserTab) {
-  click_each(tab, ["Put the black clip on D", "Take a reading", "2 kΩ", "Draw between A and D"])
-  expect tab.texts(css("li.done")).size == 2
-  tab.click("Pry off the lid")
-}
 
 test "a right drawing earns its stars, and the tin shows what was inside" {
   tab = open_tab("/")
   expect tab.count(css(".insides")) == 0
-  solve_first_tin(tab)
+  work_out_peppermints(tab)
+  pry(tab)
   expect tab.is_visible("That's it, part for part!")
   expect tab.texts(css(".earned")) == ["Solved", "Within par", "No hints"]
   expect tab.texts(css(".insides text")) == ["2 kΩ"]
   expect tab.attribute(css(".insides .copper"), "d") == "M145 80L145 280"
   expect tab.texts(css(".inventory")) == ["Inside: 2 kΩ between A and D."]
-  wait(1s)
   tab.click("Next: Fish Hooks")
   expect tab.texts(css(".lid .title")) == ["Fish Hooks"] and tab.count(css(".inked, .insides")) == 0
   expect tab.is_disabled("Undo")
@@ -30,9 +24,9 @@ test "a right drawing earns its stars, and the tin shows what was inside" {
 
 test "a wrong drawing is shown a hookup that exposes it, and can't be mended" {
   tab = open_tab("/")
-  click_each(tab, ["6 kΩ", "Draw between A and D"])
+  draw(tab, "6 kΩ", ["A and D"])
   expect tab.is_visible("Doesn't match the list of parts") and tab.count(css("li.done")) == 0
-  click_each(tab, ["Pry off the lid", "Pry it off"])
+  pry_anyway(tab)
   expect tab.is_visible("Hook up +A −D")
   expect tab.texts(css(".outcome dd")) == ["4 mA", "12/7 mA"]
   expect tab.texts(css(".readout")) == ["4 mA"]
@@ -49,9 +43,9 @@ test "a wrong drawing is shown a hookup that exposes it, and can't be mended" {
 
 // Shortbread has 6 kΩ between A and B, 2 kΩ between C and D, and diodes from D to A and B to C.
 test "an opened tin shows its own parts and currents, and not the drawing's" {
-  tab = open_tab("/")
-  tab.click(css(".to-shelf"))
-  click_each(tab, ["Shortbread", "Draw between A and C", "Pry off the lid", "Pry it off"])
+  tab = open_tin("Shortbread")
+  draw(tab, "1 kΩ", ["A and C"])
+  pry_anyway(tab)
   expect tab.texts(css(".insides text")) == ["6 kΩ", "diode", "diode", "2 kΩ"]
   for placing in [
     "translate(280 80) rotate(0.0)",
@@ -69,13 +63,12 @@ test "an opened tin shows its own parts and currents, and not the drawing's" {
 
 // In Gunpowder Tea, diodes lead from D to B both by way of A and by way of C.
 test "a drawing that's the tin part for part shows the current taking the same way" {
-  tab = open_tab("/")
-  tab.click(css(".to-shelf"))
-  click_each(tab, ["Gunpowder Tea", "3 kΩ", "Draw between B and D", "diode"])
-  click_each(tab, ["Draw between C and D", "diode from C to D"])
-  click_each(tab, ["Draw between B and C", "diode from B to C"])
-  click_each(tab, ["Draw between A and D", "diode from A to D", "Draw between A and B"])
-  click_each(tab, ["Pry off the lid", "Pry it off", "Put the red clip on D"])
+  tab = open_tin("Gunpowder Tea")
+  draw(tab, "3 kΩ", ["B and D"])
+  draw(tab, "diode", ["C and D", "B and C", "A and D", "A and B"])
+  click_each(tab, ["diode from C to D", "diode from B to C", "diode from A to D"])
+  pry_anyway(tab)
+  tab.click("Put the red clip on D")
   expect tab.is_visible("That's it, part for part!")
   for picture in [".bench", ".graph-paper"] {
     expect tab.count(css("{picture} .current")) == 2
@@ -87,21 +80,24 @@ test "a drawing that's the tin part for part shows the current taking the same w
 
 test "the page asks before an empty drawing is judged, even with enough readings" {
   tab = open_tab("/")
-  click_each(tab, ["Put the black clip on D", "Take a reading", "Pry off the lid"])
+  take_reading(tab, "A", "D")
+  tab.click("Pry off the lid")
   expect tab.has_text(css("dialog"), "You haven't drawn anything.")
 }
 
 test "the page asks before a guess is judged, though it explains every reading" {
   tab = open_tab("/")
-  click_each(tab, ["Take a reading", "2 kΩ", "Draw between A and D", "Pry off the lid"])
+  take_reading(tab, "A", "B")
+  draw(tab, "2 kΩ", ["A and D"])
+  tab.click("Pry off the lid")
   expect tab.has_text(css("dialog"), "Circuits that behave differently still fit your readings.")
 }
 
 // Two of 1 kΩ in a row read like the tin's 2 kΩ, but the list allows only one resistor.
 test "the page asks before judging a drawing that explains every reading, but can't be right" {
   tab = open_tab("/")
-  click_each(tab, ["Put the black clip on D", "Take a reading"])
-  click_each(tab, ["Draw between A and B", "Draw between B and D"])
+  take_reading(tab, "A", "D")
+  draw(tab, "1 kΩ", ["A and B", "B and D"])
   expect tab.is_visible("Explains 1 of 1 reading") and tab.is_visible(css(".enough"))
   expect tab.count(css(".ready")) == 0
   tab.click("Pry off the lid")
@@ -110,14 +106,12 @@ test "the page asks before judging a drawing that explains every reading, but ca
 
 // Fuse Wire's wire puts its 3 kΩ beside its 6 kΩ, which makes 2.
 test "the page doesn't ask about a drawing that's off the list, but sure to be right" {
-  tab = open_tab("/")
-  tab.click(css(".to-shelf"))
-  tab.click("Fuse Wire")
-  hint = css(".take-hint")
-  while not tab.is_visible(css(".enough")) { click_each(tab, [hint, "Take a reading"]) }
-  click_each(tab, ["2 kΩ", "Draw between A and B", "wire", "Draw between B and C"])
+  tab = open_tin("Fuse Wire")
+  read_hints_until_enough(tab)
+  draw(tab, "2 kΩ", ["A and B"])
+  draw(tab, "wire", ["B and C"])
   expect tab.is_visible("Doesn't match the list of parts") and tab.count(css(".ready")) == 1
-  tab.click("Pry off the lid")
+  pry(tab)
   expect tab.is_visible("Different inside, and just as right!")
 }
 
@@ -135,11 +129,10 @@ test "a hint and too many readings each cost a star" {
   tab = open_tab("/")
   tab.click("Hint (costs a star)")
   tab.reload()
-  for span in ["A–C", "A–D", "B–C", "B–D", "C–D"] {
-    click_each(tab, ["Bridge {span}", "Take a reading", "Bridge {span}"])
-  }
+  for span in ["A–C", "A–D", "B–C", "B–D", "C–D"] { take_reading(tab, "A", "B", bridging: [span]) }
 
-  solve_first_tin(tab)
+  work_out_peppermints(tab)
+  pry(tab)
   expect tab.texts(css(".stars li")) == ["Solved", "Over par", "Took a hint"]
   expect tab.texts(css(".earned")) == ["Solved"]
 }
@@ -147,10 +140,11 @@ test "a hint and too many readings each cost a star" {
 test "par itself earns the star, and one more reading doesn't" {
   (tab, count) = (open_tab("/"), each(5, 6))
   for span in ["A–C", "A–D", "B–C", "B–D", "C–D"][..count - 1] {
-    click_each(tab, ["Bridge {span}", "Take a reading", "Bridge {span}"])
+    take_reading(tab, "A", "B", bridging: [span])
   }
 
-  solve_first_tin(tab)
+  work_out_peppermints(tab)
+  pry(tab)
   expect tab.texts(css(".tally")) == ["{count} readings · par 5"]
   expect tab.is_visible(css(".tally.over")) == (count == 6)
   expect tab.texts(css(".stars li"))[1] == (if count == 5 { "Within par" } else { "Over par" })
@@ -163,11 +157,11 @@ test "a short on the way to par doesn't cost a star" {
   tab.press("r")
   tab.click("Bridge A–B")
   for (red, black) in [("A", "B"), ("A", "C"), ("B", "C"), ("B", "D"), ("A", "D")] {
-    click_each(tab, ["Put the red clip on {red}", "Put the black clip on {black}"])
-    tab.click("Take a reading")
+    take_reading(tab, red, black)
   }
 
-  click_each(tab, ["2 kΩ", "Draw between A and D", "Pry off the lid"])
+  draw(tab, "2 kΩ", ["A and D"])
+  pry(tab)
   expect tab.texts(css(".earned")) == ["Solved", "Within par", "No hints"]
   expect tab.texts(css(".total, .tally")) == ["★ 3 of 36", "5 readings · par 5"]
   expect tab.texts(css(".meter")) == ["0 mA", "0 mA", "0 mA", "0 mA", "4 mA"]
@@ -176,11 +170,11 @@ test "a short on the way to par doesn't cost a star" {
 
 test "the answer that was just shown earns nothing on the next batch" {
   tab = open_tab("/")
-  click_each(tab, ["Pry off the lid", "Pry it off"])
+  pry_anyway(tab)
   expect tab.texts(css(".inventory")) == ["Inside: 2 kΩ between A and D."]
-  wait(1s)
-  click_each(tab, ["Another of these", "2 kΩ", "Draw between A and D"])
-  click_each(tab, ["Pry off the lid", "Pry it off"])
+  tab.click("Another of these")
+  draw(tab, "2 kΩ", ["A and D"])
+  pry_anyway(tab)
   expect tab.texts(css(".outcome h2")) == ["Not quite. One hookup gives it away."]
   expect tab.is_visible(css(".exposing")) and tab.texts(css(".total")) == ["★ 0 of 36"]
 }
@@ -218,7 +212,7 @@ test "a second tap on “Pry it off” doesn't skip the verdict" {
 test "a second tap on “Pry off the lid” doesn't skip the verdict" {
   set_time_limit(2m)
   tab = open_on_phone(375, 667)
-  click_each(tab, ["Put the black clip on D", "Take a reading", "2 kΩ", "Draw between A and D"])
+  work_out_peppermints(tab)
   scroll_to(tab, "Pry off the lid", (667.0 - 44.0) / 2.0)
   tap_twice(tab, "Pry off the lid", 22.0)
   expect tab.texts(css(".outcome h2")) == ["That's it, part for part!"]
@@ -230,7 +224,9 @@ test "within a second of prying, no tap or click in the window takes the verdict
   set_time_limit(5m)
   (width, height) = each((320, 568), (375, 667), (844, 390), (1024, 700), (1366, 1000))
   (tab, is_right) = (open_on_phone(width, height), each(false, true))
-  if is_right { solve_first_tin(tab) } else { click_each(tab, ["Pry off the lid", "Pry it off"]) }
+  if is_right { work_out_peppermints(tab) }
+  tab.click("Pry off the lid")
+  if not is_right { tab.click("Pry it off") }
   wait(900ms)
   verdict = tab.bounding_box(css(".outcome"))
   expect 0.0 <= verdict.y and verdict.y + verdict.height <= F64(height)
@@ -251,7 +247,8 @@ test "within a second of prying, no tap or click in the window takes the verdict
 test "a slow tap that begins within that second leaves the verdict too" {
   set_time_limit(2m)
   tab = open_on_phone(375, 667)
-  solve_first_tin(tab)
+  work_out_peppermints(tab)
+  tab.click("Pry off the lid")
   wait(900ms)
   tab.finger_down("Next: Fish Hooks", 20, 20)
   wait(200ms)
@@ -262,12 +259,14 @@ test "a slow tap that begins within that second leaves the verdict too" {
 test "that second doesn't hold up the keys or the bench, or come back with the verdict" {
   set_time_limit(2m)
   tab = open_tab("/")
-  solve_first_tin(tab)
+  work_out_peppermints(tab)
+  tab.click("Pry off the lid")
   click_each(tab, ["Put the black clip on C", css(".to-shelf")])
   expect tab.texts(css(".readout")) == ["0 mA"] and tab.count(css("dialog")) == 0
   tab.press_in("Next: Fish Hooks", "enter")
   expect tab.texts(css(".lid .title")) == ["Fish Hooks"]
   wait(1s)
-  click_each(tab, [css(".to-shelf"), "Peppermints", "Another of these"])
+  take_down(tab, "Peppermints")
+  tab.click("Another of these")
   expect tab.is_visible("BATCH 2")
 }

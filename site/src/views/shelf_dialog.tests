@@ -1,11 +1,7 @@
-import test_tabs { BrowserTab, css, open_tab, wait }
+import test_tabs { css, open_tab }
+import ../student { draw, open_tin, pry_anyway, take_down }
 
 with test_tabs
-
-fn take_down(tab: BrowserTab, title: Str) {
-  tab.click(css(".to-shelf"))
-  tab.click(css(".tin", text: title))
-}
 
 test "each tin keeps its own work" {
   tab = open_tab("/")
@@ -22,15 +18,11 @@ test "each tin keeps its own work" {
 }
 
 test "a triangle is accepted for a star, and its stars show on the shelf" {
-  tab = open_tab("/")
-  take_down(tab, "Star Anise")
-  tab.click(css(".tools button", text: "6 kΩ"))
-  for place in ["A and C", "A and D", "C and D"] { tab.click("Draw between {place}") }
-  tab.click("Pry off the lid")
-  tab.click("Pry it off")
+  tab = open_tin("Star Anise")
+  draw(tab, "6 kΩ", ["A and C", "A and D", "C and D"])
+  pry_anyway(tab)
   expect tab.is_visible("Different inside, and just as right!")
   expect tab.texts(css(".total")) == ["★ 3 of 36"]
-  wait(1s)
   tab.click(css(".to-shelf"))
   expect tab.texts(css(".best"))[6..9] == ["☆☆☆", "★★★", "☆☆☆"]
 }

@@ -1,20 +1,19 @@
 import test_tabs { BrowserTab, css, open_tab }
 import ../rules/circuit { Node }
+import ../student { click_each, draw, open_tin }
 
 with test_tabs
 
 test "a resistor is drawn between the terminals that were picked" {
   tab = open_tab("/")
-  tab.click(css(".tools button", text: "3 kΩ"))
-  tab.click("Draw between A and D")
+  draw(tab, "3 kΩ", ["A and D"])
   expect tab.texts(css(".inked text")) == ["3 kΩ"]
   expect tab.attribute(css(".inked .line"), "d") == "M145 80L145 152M145 208L145 280"
 }
 
 test "a second click turns a diode round" {
   tab = open_tab("/")
-  tab.click("diode")
-  tab.click("Draw between B and C")
+  draw(tab, "diode", ["B and C"])
   expect tab.attribute(css(".inked .part"), "transform") == "translate(415 180) rotate(90.0)"
   tab.click("diode from B to C")
   expect tab.attribute(css(".inked .part"), "transform") == "translate(415 180) rotate(270.0)"
@@ -22,9 +21,7 @@ test "a second click turns a diode round" {
 }
 
 test "a click on a line draws there, but one on a terminal or the tag changes nothing" {
-  tab = open_tab("/")
-  tab.click(css(".to-shelf"))
-  tab.click("Star Anise")
+  tab = open_tin("Star Anise")
   click_sheet(tab, 145.0, 120.0)
   expect tab.count(css(".inked")) == 1 and tab.is_visible("1 kΩ between A and D")
   for node in Node.all {
@@ -42,9 +39,9 @@ fn click_sheet(tab: BrowserTab, x: F64, y: F64) {
 
 test "clearing can be undone, and the drawing outlasts a reload" {
   tab = open_tab("/")
-  for target in ["Draw between A and B", "Draw between C and D", "Clear"] { tab.click(target) }
+  click_each(tab, ["Draw between A and B", "Draw between C and D", "Clear"])
   expect tab.count(css(".inked")) == 0
-  for target in ["Undo", "Undo", "Undo", "Redo"] { tab.click(target) }
+  click_each(tab, ["Undo", "Undo", "Undo", "Redo"])
   tab.reload()
   expect tab.count(css(".inked")) == 1 and tab.is_visible("1 kΩ between A and B")
 }
@@ -69,7 +66,7 @@ test "the slip lists what might be inside" {
 
 test "current runs through the drawing from red to black" {
   tab = open_tab("/")
-  for place in ["A and C", "B and C", "C and D"] { tab.click("Draw between {place}") }
+  draw(tab, "1 kΩ", ["A and C", "B and C", "C and D"])
   expect tab.texts(css(".prediction strong")) == ["4 mA"] and tab.count(css(".current")) == 2
 
   // The route from B to C is the one that's traveled backward, even as a reversed diode.

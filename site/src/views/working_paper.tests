@@ -1,32 +1,18 @@
 import test_tabs { BrowserTab, css, open_tab, wait }
+import ../student {
+  click_each, clip, draw, open_tin, pry, pry_anyway, save_key, save_of, take_down,
+  work_out_peppermints,
+}
 
 with test_tabs
 
 const no_path = "There's no path from red to black, so it reads 0 mA."
 
-fn click_each(tab: BrowserTab, targets: [Str]) {
-  for target in targets { tab.click(target) }
-}
-
-fn go_to(tab: BrowserTab, tin: Str) { click_each(tab, [css(".to-shelf"), tin]) }
-
 fn open_working(tin: Str) -> BrowserTab {
-  tab = open_tab("/")
-  go_to(tab, tin)
+  tab = open_tin(tin)
   tab.click("Show the working")
   tab
 }
-
-fn draw(tab: BrowserTab, part: Str, places: [Str]) {
-  tab.click(css(".tools button", text: part))
-  for place in places { tab.click("Draw between {place}") }
-}
-
-fn clip(tab: BrowserTab, red: Str, black: Str) {
-  click_each(tab, ["Put the red clip on {red}", "Put the black clip on {black}"])
-}
-
-fn pry_anyway(tab: BrowserTab) { click_each(tab, ["Pry off the lid", "Pry it off"]) }
 
 // `whose` is "tin" or "drawing".
 fn volts(tab: BrowserTab, whose: Str) -> Text {
@@ -74,7 +60,7 @@ test "the drawing's working follows the bench, and takes no reading" {
   expect tab.texts(css(".readout, .tally")) == ["not read yet", "0 readings · par 5"]
   tab.reload()
   expect tab.is_checked("Show the working") and tab.count(css(".pieces")) == 1
-  go_to(tab, "Fish Hooks")
+  take_down(tab, "Fish Hooks")
   expect tab.is_checked("Show the working") and tab.count(css(".pieces")) == 1
   tab.click("Show the working")
   tab.reload()
@@ -233,14 +219,12 @@ test "diodes that are off can settle a voltage, and the working follows Undo and
 
 test "the working costs no star, and the tin's goes when the next lid is on" {
   tab = open_working("Peppermints")
-  click_each(tab, ["Put the black clip on D", "Take a reading"])
-  draw(tab, "2 kΩ", ["A and D"])
-  tab.click("Pry off the lid")
+  work_out_peppermints(tab)
+  pry(tab)
   expect tab.texts(css(".total, .tally")) == ["★ 3 of 36", "1 reading · par 5"]
   expect volts(tab, "tin") == "8 V, floating, floating, 0 V" and tab.count(css(".differs")) == 0
   expect tab.texts(css("td .of-tin")) == tab.texts(css("td .of-drawing"))
   expect sum(tab, "tin") == sum(tab, "drawing") and sum(tab, "tin").has("12 ÷ (1 + 2) = 4 mA")
-  wait(1s)
   tab.click("Another of these")
   expect tab.count(css(".of-tin")) == 0 and tab.is_checked("Show the working")
 }
@@ -248,10 +232,10 @@ test "the working costs no star, and the tin's goes when the next lid is on" {
 test "the switch is the same in every tab, and leaves the work, Undo and the keys alone" {
   (first, second) = (open_tab("/"), open_tab("/"))
   draw(first, "2 kΩ", ["A and B"])
-  save = first.stored(:unsent, "sealed-tin")
+  save = save_of(first)
   second.click("Show the working")
   expect first.is_checked("Show the working") and first.is_enabled("Undo")
-  expect first.stored(:unsent, "sealed-tin") == save
+  expect save_of(first) == save
   second.press("s")
   expect currents(second, "drawing") == ["4 mA from B to A"]
 }
@@ -259,10 +243,10 @@ test "the switch is the same in every tab, and leaves the work, Undo and the key
 test "two sealed tins with the same notebook make the same page, whatever is hooked up" {
   (one, other) = (open_working("Peppermints"), open_tab("/", browser: "other"))
   one.click("Take a reading")
-  save = one.stored(:unsent, "sealed-tin") else ""
+  save = save_of(one)
   moved = save.replace(`"ad","part":{"resistor":2}`, `"cd","part":{"resistor":1}`)
   expect moved != save
-  other.store(:unsent, "sealed-tin", moved)
+  other.store(:unsent, save_key, moved)
   other.click("Show the working")
   for tab in [one, other] { draw(tab, "3 kΩ", ["A and D"]) }
   for target in ["Put the black clip on D", "Bridge A–C", "Swap the clips", "Bridge C–D"] {
