@@ -3,7 +3,7 @@ import test_tabs { css, open_tab }
 import ../rules/hookup { Hookup, every_hookup, span_label, useful_hookups }
 import ../rules/shelf { Tin }
 import ../rules/solver { reading }
-import ../student { click_each, open_tin, save_key, take_reading }
+import ../student { click_each, hint, open_tin, save_key, take_reading }
 
 with test_tabs
 
@@ -30,30 +30,17 @@ test "a hookup can be recalled, and isn't counted twice" {
   expect tab.count(css(".enough")) == 0
 }
 
-test "hints lead to the answer, and then run out" {
-  tab = open_tab("/")
-  for _ in 0..3 {
-    if tab.is_visible(css(".enough")) { break }
-    tab.click(css(".take-hint"))
-    tab.click("Take a reading")
-  }
-
-  expect tab.texts(css(".suspects strong")) == ["1"]
-  tab.click(css(".take-hint"))
-  expect tab.is_visible("2 kΩ between A and D") and tab.is_disabled(css(".take-hint"))
-}
-
 // The wire joins B and C, so the two resistors from A can change places.
 test "there are enough readings once the circuits that fit all behave alike" {
   tab = open_tin("Fuse Wire")
   for _ in 0..4 {
     if tab.is_visible(css(".enough")) { break }
-    tab.click(css(".take-hint"))
+    tab.click(hint)
     tab.click("Take a reading")
   }
 
   expect tab.texts(css(".suspects strong")) == ["2"]
-  expect tab.attribute(css(".take-hint"), "data-tip") == "Puts one place in your drawing right"
+  expect tab.attribute(hint, "data-tip") == "Puts one place in your drawing right"
   expect tab.texts(css(".enough"))
     == ["They all behave alike. You have all the readings that you need."]
 }

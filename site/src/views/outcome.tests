@@ -1,5 +1,5 @@
 import test_tabs { BrowserTab, css, open_blank_tab, open_tab, wait }
-import ./spots { click_at, scroll_to, tap_at }
+import ../spots { click_at, scroll_to, tap_at }
 import ../student {
   click_each, draw, open_tin, pry, pry_anyway, read_hints_until_enough, take_down, take_reading,
   work_out_peppermints,
