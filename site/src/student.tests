@@ -68,6 +68,13 @@ pub fn pry_anyway(tab: BrowserTab) {
   wait_out_the_guard()
 }
 
+// Pries anyway, sees that many stars, and goes on to the next batch.
+pub fn pry_and_replace(tab: BrowserTab, stars: Int) {
+  pry_anyway(tab)
+  expect tab.count(css(".earned")) == stars
+  tab.click("Another of these")
+}
+
 // Batch 1 of Peppermints has 2 kΩ between A and D, and one reading settles that.
 pub fn work_out_peppermints(tab: BrowserTab) {
   take_reading(tab, "A", "D")

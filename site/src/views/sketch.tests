@@ -1,6 +1,6 @@
 import test_tabs { BrowserTab, css, open_tab }
 import ../rules/circuit { Node }
-import ../student { click_each, draw, open_tin }
+import ../student { click_each, draw, open_tin, pry_anyway, take_down }
 
 with test_tabs
 
@@ -46,11 +46,24 @@ test "clearing can be undone, and the drawing outlasts a reload" {
   expect tab.count(css(".inked")) == 1 and tab.is_visible("1 kΩ between A and B")
 }
 
-test "Undo can't erase what another tab drew" {
-  (first, second) = (open_tab("/"), open_tab("/"))
-  first.click("Draw between A and B")
-  second.click("Draw between C and D")
-  expect first.count(css(".inked")) == 2 and first.is_disabled("Undo")
+test "Undo never carries one tin's drawing to another" {
+  tab = open_tab("/")
+  draw(tab, "2 kΩ", ["A and B"])
+  draw(tab, "3 kΩ", ["C and D"])
+  take_down(tab, "Sardines")
+  tab.press("ctrl+z")
+  expect tab.count(css(".inked")) == 0 and tab.is_disabled("Undo")
+}
+
+test "Undo never carries a drawing to the next batch" {
+  tab = open_tab("/")
+  draw(tab, "2 kΩ", ["A and B"])
+  draw(tab, "3 kΩ", ["C and D"])
+  pry_anyway(tab)
+  tab.press("ctrl+z")
+  expect tab.texts(css(".inked text")) == ["2 kΩ", "3 kΩ"]
+  tab.click("Another of these")
+  expect tab.count(css(".inked")) == 0 and tab.is_disabled("Undo")
 }
 
 test "the slip lists what might be inside" {
