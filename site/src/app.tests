@@ -17,6 +17,18 @@ test "the meter shows a reading only once it's taken" {
   expect tab.texts(css(".readout")) == ["not read yet"]
 }
 
+// Fish Hooks has a diode from C to B.
+test "the line below the buttons and the notebook both say what a reading is like" {
+  (tab, caption) = (open_tin("Fish Hooks"), css(".caption"))
+  take_reading(tab, "C", "B")
+  expect tab.texts(caption) == ["12 mA: from red to black, the tin acts like a plain wire."]
+  tab.click("Swap the clips")
+  expect tab.texts(caption) == ["Drag a clip to move it, or drag between terminals to bridge them."]
+  tab.click("Take a reading")
+  expect tab.texts(caption) == ["0 mA: there's no way from red to black."]
+  expect tab.texts(css(".likeness")) == ["like a wire", "no path"]
+}
+
 test "a short is harmless, and a third spare lead is refused" {
   tab = open_tab("/")
   for span in ["A–C", "B–C", "C–D"] { tab.click("Bridge {span}") }

@@ -363,6 +363,19 @@ test "a hookup's note names its leads, and goes for good when one comes off" {
   }
 }
 
+test "a hookup's note is in just its own tab, and goes when any tab reads that hookup" {
+  set_time_limit(2m)
+  (first, second) = (open_tin("Shortbread"), open_tab("/"))
+  said: List<Text> = ["+D −A is a telling hookup. Take a reading."]
+  first.click(hint)
+  expect first.texts(note) == said and second.count(note) == 0
+  expect hookup_shown(second) == "+A −B" and second.texts(hint) == ["Hint (free)"]
+  second.click("Take a reading")
+  expect second.texts(css(".readout")) == ["12/7 mA"] and first.texts(note) == said
+  take_reading(second, "D", "A")
+  expect first.count(note) == 0 and first.texts(css(".readout")) == ["12 mA"]
+}
+
 type Step = hint | read | swap | same_clip | draw | undo | linger | other_tin | next_batch
 
 fn Step.take(self, tab: BrowserTab) {

@@ -1,8 +1,8 @@
 import test_tabs { BrowserTab, css, open_blank_tab, open_tab, wait }
 import ../spots { click_at, scroll_to, tap_at }
 import ../student {
-  click_each, draw, open_tin, pry, pry_anyway, read_hints_until_enough, take_down, take_reading,
-  work_out_peppermints,
+  click_each, draw, hint, open_tin, pry, pry_anyway, read_hints_until_enough, take_down,
+  take_reading, work_out_peppermints,
 }
 
 with test_tabs
@@ -76,6 +76,16 @@ test "a drawing that's the tin part for part shows the current taking the same w
       expect tab.count(css("{picture} .current[d='{path}']")) == 1
     }
   }
+}
+
+test "the last tin's verdict has no Next, and an opened tin has no reading or hint to take" {
+  set_time_limit(2m)
+  tab = open_tin("Black Treacle")
+  expect tab.is_visible("Take a reading") and tab.is_visible(hint)
+  pry_anyway(tab)
+  expect tab.texts(css(".outcome .row button")) == ["Another of these"]
+  expect not tab.is_visible("Take a reading") and not tab.is_visible(hint)
+  expect tab.is_visible("With the lid off, readings are free. Watch where the current goes.")
 }
 
 test "the page asks before an empty drawing is judged, even with enough readings" {

@@ -1,5 +1,5 @@
 import test_tabs { css, open_tab }
-import ../student { draw, open_tin, pry_anyway, take_down }
+import ../student { clip, draw, hookup_shown, open_tin, parts_drawn, pry_anyway, take_down }
 
 with test_tabs
 
@@ -15,6 +15,19 @@ test "each tin keeps its own work" {
   expect tab.texts(css(".meter")) == ["4 mA"]
   take_down(tab, "Peppermints")
   expect tab.texts(css(".meter")) == ["0 mA"]
+}
+
+test "only a change of tin resets the hookup and Undo, and it keeps the drawing and the tool" {
+  tab = open_tab("/")
+  clip(tab, "A", "D")
+  tab.click("Bridge B–C")
+  draw(tab, "6 kΩ", ["A and B"])
+  take_down(tab, "Peppermints")
+  expect hookup_shown(tab) == "+A −D, bridging B–C" and tab.is_enabled("Undo")
+  for tin in ["Mustard", "Peppermints"] { take_down(tab, tin) }
+  expect hookup_shown(tab) == "+A −B" and tab.is_disabled("Undo")
+  expect parts_drawn(tab) == ["6 kΩ between A and B"]
+  expect tab.texts(css(".tools [aria-pressed=true]")) == ["6 kΩ"]
 }
 
 test "a triangle is accepted for a star, and its stars show on the shelf" {

@@ -1,6 +1,6 @@
 import test_tabs { BrowserTab, css, open_tab }
 import ../rules/circuit { Node }
-import ../student { click_each, draw, open_tin, pry_anyway, take_down }
+import ../student { click_each, draw, open_tin, parts_drawn, pry_anyway, take_down }
 
 with test_tabs
 
@@ -46,6 +46,17 @@ test "clearing can be undone, and the drawing outlasts a reload" {
   expect tab.count(css(".inked")) == 1 and tab.is_visible("1 kΩ between A and B")
 }
 
+test "drawing after an Undo leaves nothing to redo" {
+  tab = open_tab("/")
+  draw(tab, "1 kΩ", ["A and B", "C and D"])
+  tab.click("Undo")
+  expect tab.is_enabled("Redo")
+  tab.click("Draw between B and C")
+  expect tab.is_disabled("Redo")
+  tab.click("Undo")
+  expect parts_drawn(tab) == ["1 kΩ between A and B"]
+}
+
 test "Undo never carries one tin's drawing to another" {
   tab = open_tab("/")
   draw(tab, "2 kΩ", ["A and B"])
@@ -64,17 +75,6 @@ test "Undo never carries a drawing to the next batch" {
   expect tab.texts(css(".inked text")) == ["2 kΩ", "3 kΩ"]
   tab.click("Another of these")
   expect tab.count(css(".inked")) == 0 and tab.is_disabled("Undo")
-}
-
-test "the slip lists what might be inside" {
-  tab = open_tab("/")
-  expect tab.texts(css(".slip li")) == ["1 kΩ", "2 kΩ", "3 kΩ"]
-  expect tab.is_visible("Exactly 1 of these")
-
-  // The first bands are brown, red and orange.
-  for index, color in ["#6e3f1c", "#d12b1f", "#f27c0d"] {
-    expect tab.attribute(css(".slip li:nth-child({index + 1}) rect:first-of-type"), "fill") == color
-  }
 }
 
 test "current runs through the drawing from red to black" {

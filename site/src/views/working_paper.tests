@@ -114,6 +114,20 @@ test "an opened tin's working is beside the drawing's, with the differences mark
   ]
 }
 
+test "a line is marked if its parts differ, even though its currents don't" {
+  tab = open_tab("/")
+  draw(tab, "3 kΩ", ["A and D"])
+  pry_anyway(tab)
+  tab.click("Show the working")
+  clip(tab, "A", "B")
+  for whose in ["tin", "drawing"] {
+    expect volts(tab, whose) == "12 V, 0 V, floating, 12 V" and currents(tab, whose) == ["0 mA"]
+  }
+
+  expect tab.count(css(".voltages .differs")) == 0
+  expect tab.texts(css(".currents tr:has(.differs) :is(.name, small)")) == ["A–D", "2 kΩ", "3 kΩ"]
+}
+
 test "a bridge has no steps, and gets its resistance from the red clip" {
   tab = open_working("Mustard")
   clip(tab, "A", "C")
