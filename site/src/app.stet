@@ -14,6 +14,7 @@ import ./views/outcome { Outcome }
 import ./views/parts_list { PartsList }
 import ./views/shelf_dialog { ShelfDialog }
 import ./views/sketch { Sketch }
+import ./views/verdict_guard { GuardedButton }
 import ./views/working_paper { WorkingPaper }
 
 view Page() {
@@ -32,21 +33,17 @@ view Page() {
   <div
     class="page dark"
     on.keydown={if @listener.press(event, keys.commands) is some(shortcut) { keys.run(shortcut) }}
-    on.pointerdown={session.begin_press()}
   >
     <header>
       <h1>"Four Terminals, " <em>"One Sealed Tin"</em></h1>
-      <button on.click={if not session.is_second_tap(event) { @shows_help = true }}>
+      <GuardedButton class="to-help" on.press={@shows_help = true}>
         <Icon name={icons.book_open}/>"How it works"
-      </button>
-      <button
-        class="to-shelf"
-        on.click={if not session.is_second_tap(event) { @shows_shelf = true }}
-      >
+      </GuardedButton>
+      <GuardedButton class="to-shelf" on.press={@shows_shelf = true}>
         <Icon name={icons.layout_grid}/>
         "Shelf"
         <span class="total">"★ {session.total_stars} of {Tin.all.size * 3}"</span>
-      </button>
+      </GuardedButton>
     </header>
     <main class.roomy={@has_shown_working}>
       <section class="column" aria-label="The bench"><Bench/><Controls/></section>

@@ -180,28 +180,13 @@ fn save_drawing(circuit: Circuit) {
   change_tin(@seen, (it, chosen) => it.work_on(chosen, work => work.draw(circuit)))
 }
 
-pub fn pry(agreed: Seen) {
-  if not change_tin(agreed, (it, chosen) => it.work_on(chosen, work => work.pry())) { return }
+// Returns whether the lid came off.
+pub fn pry(agreed: Seen) -> Bool {
+  if not change_tin(agreed, (it, chosen) => it.work_on(chosen, work => work.pry())) { return false }
   @history.clear()
   if @opened?.verdict is some(:exposed(hookup)) { @hooked = hookup }
-  guard_verdict()
+  true
 }
-
-// Prying scrolls to the verdict, so any button may come up under the finger that pried.
-action guard_verdict() {
-  restart if running
-
-  await sleep(1s)
-}
-
-// A press is judged by when it began, since a slow one may end after the second is up.
-var is_press_early = false
-
-pub fn begin_press() { @is_press_early = guard_verdict.running }
-
-// Every button that would replace or cover the verdict has to ignore these. A key's click has a
-// count of 0.
-pub fn is_second_tap(click: PointerEvent) -> Bool { @is_press_early and click.click_count > 0 }
 
 pub fn take_fresh_tin() {
   if change_tin(@seen, (it, chosen) => it.replace(chosen)) { @hooked = first_hookup }

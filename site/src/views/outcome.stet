@@ -5,6 +5,7 @@ import ../rules/hookup { Hookup }
 import ../rules/progress { score }
 import ../rules/solver { reading }
 import ../session
+import ./verdict_guard { GuardedButton }
 
 pub view Outcome(opened: Opened) {
   is_right = opened.verdict == :accepted
@@ -28,19 +29,13 @@ pub view Outcome(opened: Opened) {
       "."
     </p>
     <div class="row">
-      <button
-        class.primary={not is_right}
-        on.click={if not session.is_second_tap(event) { session.take_fresh_tin() }}
-      >
+      <GuardedButton class.primary={not is_right} on.press={session.take_fresh_tin()}>
         "Another of these"
-      </button>
+      </GuardedButton>
       if session.tin.next() is some(next) {
-        <button
-          class.primary={is_right}
-          on.click={if not session.is_second_tap(event) { session.choose_tin(next) }}
-        >
+        <GuardedButton class.primary={is_right} on.press={session.choose_tin(next)}>
           "Next: {next.title}"
-        </button>
+        </GuardedButton>
       }
     </div>
   </section>

@@ -2,6 +2,7 @@
 import widgets/dialog
 import ../rules/doubt { Doubt, count_unexplained, doubt_about }
 import ../session
+import ./verdict_guard
 
 live unexplained = count_unexplained(session.drawing, session.measurements)
 live doubt = doubt_about(session.drawing, session.measurements, session.deduced.suspects)
@@ -41,7 +42,7 @@ fn pry() {
     if not is_sure { return }
   }
 
-  session.pry(asked_about)
+  if session.pry(asked_about) { verdict_guard.start() }
 }
 
 fn warning(about: Doubt) -> Text {
