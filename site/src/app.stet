@@ -6,6 +6,7 @@ import widgets/tooltips
 import ./keys
 import ./rules/shelf { Tin }
 import ./session
+import ./session/saving
 import ./views/bench { Bench }
 import ./views/controls { Controls }
 import ./views/help { HelpDialog }
@@ -25,7 +26,7 @@ view Page() {
 
   // The room that's kept for the working stays, so that switching it off doesn't scroll the page.
   task keep_room {
-    run while session.shows_working
+    run while saving.shows_working
 
     @has_shown_working = true
   }
@@ -42,7 +43,7 @@ view Page() {
       <GuardedButton class="to-shelf" on.press={@shows_shelf = true}>
         <Icon name={icons.layout_grid}/>
         "Shelf"
-        <span class="total">"★ {session.total_stars} of {Tin.all.size * 3}"</span>
+        <span class="total">"★ {saving.total_stars} of {Tin.all.size * 3}"</span>
       </GuardedButton>
     </header>
     <main class.roomy={@has_shown_working}>

@@ -82,6 +82,7 @@ pub fn work_out_peppermints(tab: BrowserTab) {
   expect tab.texts(css("li.done")).size == 2
 }
 
+// This is spelled out apart from the page's own, so that a change to that key fails the tests.
 pub const save_key = "sealed-tin"
 
 pub fn save_of(tab: BrowserTab) -> Text {

@@ -97,7 +97,7 @@ view Scene(press: Press?) {
       <Lid
         key={session.tin}
         tin={session.tin}
-        batch={session.entry.batch}
+        batch={session.batch}
         is_off={session.attempt.is_open}
       />
     </g>

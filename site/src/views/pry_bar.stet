@@ -2,6 +2,7 @@
 import widgets/dialog
 import ../rules/doubt { Doubt, count_unexplained, doubt_about }
 import ../session
+import ../session/saving
 import ./verdict_guard
 
 live unexplained = count_unexplained(session.drawing, session.measurements)
@@ -30,7 +31,7 @@ pub view PryBar() {
 
 // Prying can't be undone, so this asks first if the drawing is bound to be wrong, or is a guess.
 fn pry() {
-  asked_about = session.seen
+  asked_about = saving.seen
   if @doubt is some(doubt) {
     is_sure = await dialog.confirm(
       "Pry it off anyway?",

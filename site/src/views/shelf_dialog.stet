@@ -2,6 +2,7 @@
 import widgets/dialog
 import ../rules/shelf { Tin }
 import ../session
+import ../session/saving
 import ./labels { enamel }
 
 pub view ShelfDialog(on.close) {
@@ -25,7 +26,7 @@ pub view ShelfDialog(on.close) {
 }
 
 view ShelvedTin(tin: Tin, on.choose) {
-  stars = session.best_stars(tin)
+  stars = saving.best_stars(tin)
 
   <li>
     <button

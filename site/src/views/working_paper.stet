@@ -5,6 +5,7 @@ import ../rules/circuit { Node, Place }
 import ../rules/fraction { Fraction }
 import ../rules/working { Carried, Working, working_of }
 import ../session
+import ../session/saving
 import ./written_sum { WrittenSum, place_name }
 
 pub view WorkingPaper() {
@@ -14,14 +15,14 @@ pub view WorkingPaper() {
         <input
           type="checkbox"
           role="switch"
-          checked={session.shows_working}
-          on.change={session.show_working(checked)}
+          checked={saving.shows_working}
+          on.change={saving.show_working(checked)}
         />
         "Show the working"
       </label>
       <span class="aside">"It's free."</span>
     </header>
-    if session.shows_working { <Pieces/> }
+    if saving.shows_working { <Pieces/> }
   </section>
 }
 
