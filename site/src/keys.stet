@@ -1,6 +1,7 @@
 // The keyboard's shortcuts.
 import widgets/shortcuts { Command }
-import ./session
+import ./session/measuring
+import ./session/sketching
 
 pub type Shortcut = measure | swap_clips | undo | redo
 
@@ -13,9 +14,9 @@ pub const commands: List<Command<Shortcut>> = [
 
 pub fn run(shortcut: Shortcut) {
   match shortcut {
-    :measure => session.measure()
-    :swap_clips => session.hook_up(session.hooked.reversed())
-    :undo => session.undo_drawing()
-    :redo => session.redo_drawing()
+    :measure => measuring.measure()
+    :swap_clips => measuring.hook_up(measuring.hooked.reversed())
+    :undo => sketching.undo_drawing()
+    :redo => sketching.redo_drawing()
   }
 }

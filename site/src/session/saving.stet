@@ -4,7 +4,7 @@ import widgets/toasts
 import ../rules/attempt { Attempt }
 import ../rules/progress { Entry, Progress, Stars, is_damaged, read_save }
 import ../rules/shelf { Tin }
-import ../session
+import ./sketching
 
 const slot_key = "sealed-tin"
 
@@ -17,7 +17,7 @@ live saved = storage.slot(
   @older.value,
   from_text: read_save,
   area: :unsent,
-  on.outside_change: session.forget_history(),
+  on.outside_change: sketching.forget_history(),
 )
 
 task warn_of_damage {

@@ -1,6 +1,7 @@
 // The picture of the workbench, on which clips and spare leads can be dragged or tapped into place.
 import ../rules/hookup { Clip, Terminal, spans, terminals }
 import ../session
+import ../session/measuring
 import ./current { Current }
 import ./instruments { Battery, Meter }
 import ./layout { Point, bench_height, on_bench, plan_top, plan_width, point }
@@ -79,7 +80,7 @@ pub view Bench() {
 }
 
 view Scene(press: Press?) {
-  hooked = session.hooked
+  hooked = measuring.hooked
 
   <svg
     viewBox="0 0 {plan_width} {bench_height}"
@@ -87,7 +88,7 @@ view Scene(press: Press?) {
     aria-label="The tin, hooked up {hooked.label()}"
   >
     <Battery/>
-    <Meter shown={session.meter}/>
+    <Meter shown={measuring.meter}/>
     <g transform="translate(0 {plan_top})">
       <Tray/>
       if session.opened is some(opened) {
@@ -127,7 +128,7 @@ fn label(grip: Grip) -> Text {
 
 fn terminal_of(grip: Grip) -> Terminal {
   match grip {
-    :clip(clip) => session.hooked.terminal_of(clip)
+    :clip(clip) => measuring.hooked.terminal_of(clip)
     :lead(terminal) => terminal
   }
 }
@@ -143,11 +144,11 @@ fn target_of(press: Press) -> Terminal? {
 
 fn attach(grip: Grip, terminal: Terminal) {
   match grip {
-    :clip(clip) => session.move_clip(clip, terminal)
+    :clip(clip) => measuring.move_clip(clip, terminal)
     :lead(from) => {
       ends = [from, terminal]
       span = spans.first_where(it => ends.has(it.start) and ends.has(it.end)) else return
-      session.toggle_lead(span)
+      measuring.toggle_lead(span)
     }
   }
 }

@@ -4,6 +4,7 @@ import ../rules/fraction { Fraction }
 import ../rules/hookup { Clip, span_label, spans, terminals }
 import ../rules/solver { apparent_kilohms }
 import ../session
+import ../session/measuring
 import ./hint_note { HintNote }
 
 pub view Controls() {
@@ -13,7 +14,7 @@ pub view Controls() {
       <button
         class="icon ghost"
         aria-label="Swap the clips"
-        on.click={session.hook_up(session.hooked.reversed())}
+        on.click={measuring.hook_up(measuring.hooked.reversed())}
       >
         <Icon name={icons.arrow_left_right}/>
       </button>
@@ -26,12 +27,16 @@ pub view Controls() {
       <Actions/>
     }
   </div>
-  <p class="caption" role="status">{caption(session.meter, session.hooked.is_short())}</p>
+  <p class="caption" role="status">{caption(measuring.meter, measuring.hooked.is_short())}</p>
 }
 
 view Actions() {
   <div class="actions">
-    <button class="primary" aria-disabled={session.meter is not none} on.click={session.measure()}>
+    <button
+      class="primary"
+      aria-disabled={measuring.meter is not none}
+      on.click={measuring.measure()}
+    >
       <Icon name={icons.gauge}/>"Take a reading"
     </button>
     <button
@@ -60,8 +65,8 @@ view ClipButtons(clip: Clip, title: Str) {
       <button
         class={clip.name}
         aria-label="Put the {clip.name} clip on {terminal.label}"
-        aria-pressed={session.hooked.terminal_of(clip) == terminal}
-        on.click={session.move_clip(clip, terminal)}
+        aria-pressed={measuring.hooked.terminal_of(clip) == terminal}
+        on.click={measuring.move_clip(clip, terminal)}
       >
         {terminal.label}
       </button>
@@ -74,10 +79,10 @@ view LeadButtons() {
     <span>"Bridge"</span>
     for span in spans {
       <button
-        class={if session.hooked.green == span { "green" } else { "yellow" }}
+        class={if measuring.hooked.green == span { "green" } else { "yellow" }}
         aria-label="Bridge {span_label(span)}"
-        aria-pressed={session.hooked.bridges(span)}
-        on.click={session.toggle_lead(span)}
+        aria-pressed={measuring.hooked.bridges(span)}
+        on.click={measuring.toggle_lead(span)}
       >
         {span_label(span)}
       </button>

@@ -5,6 +5,7 @@ import ../rules/deduction { Measurement, explains }
 import ../rules/hookup { Hookup, span_label }
 import ../rules/solver { apparent_kilohms, reading }
 import ../session
+import ../session/measuring
 
 data Line { number: Int, meter: Text, likeness: Text, drawn: Text, agrees: Bool, left: Int }
 pub Line is fields.Fields
@@ -110,8 +111,8 @@ view Recall(hookup: Hookup) {
   <button
     class="plain recall"
     aria-label="Hook up {hookup.label()} again"
-    aria-current={hookup.is_like(session.hooked)}
-    on.click={session.hook_up(hookup)}
+    aria-current={hookup.is_like(measuring.hooked)}
+    on.click={measuring.hook_up(hookup)}
   >
     <span class="red">"+{hookup.red.label}"</span>
     <span class="black">"−{hookup.black.label}"</span>

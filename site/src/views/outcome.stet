@@ -5,6 +5,8 @@ import ../rules/hookup { Hookup }
 import ../rules/progress { score }
 import ../rules/solver { reading }
 import ../session
+import ../session/measuring
+import ../session/tins
 import ./verdict_guard { GuardedButton }
 
 pub view Outcome(opened: Opened) {
@@ -29,11 +31,11 @@ pub view Outcome(opened: Opened) {
       "."
     </p>
     <div class="row">
-      <GuardedButton class.primary={not is_right} on.press={session.take_fresh_tin()}>
+      <GuardedButton class.primary={not is_right} on.press={tins.take_next_batch()}>
         "Another of these"
       </GuardedButton>
       if session.tin.next() is some(next) {
-        <GuardedButton class.primary={is_right} on.press={session.choose_tin(next)}>
+        <GuardedButton class.primary={is_right} on.press={tins.choose(next)}>
           "Next: {next.title}"
         </GuardedButton>
       }
@@ -65,8 +67,8 @@ view Exposed(contents: Circuit, hookup: Hookup) {
   <h2>"Not quite. One hookup gives it away."</h2>
   <button
     class="exposing"
-    aria-pressed={session.hooked == hookup}
-    on.click={session.hook_up(hookup)}
+    aria-pressed={measuring.hooked == hookup}
+    on.click={measuring.hook_up(hookup)}
   >
     "Hook up {hookup.label()}"
   </button>

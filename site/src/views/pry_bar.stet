@@ -3,6 +3,7 @@ import widgets/dialog
 import ../rules/doubt { Doubt, count_unexplained, doubt_about }
 import ../session
 import ../session/saving
+import ../session/tins
 import ./verdict_guard
 
 live unexplained = count_unexplained(session.drawing, session.measurements)
@@ -43,7 +44,7 @@ fn pry() {
     if not is_sure { return }
   }
 
-  if session.pry(asked_about) { verdict_guard.start() }
+  if tins.pry(asked_about) { verdict_guard.start() }
 }
 
 fn warning(about: Doubt) -> Text {

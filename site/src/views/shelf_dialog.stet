@@ -3,6 +3,7 @@ import widgets/dialog
 import ../rules/shelf { Tin }
 import ../session
 import ../session/saving
+import ../session/tins
 import ./labels { enamel }
 
 pub view ShelfDialog(on.close) {
@@ -16,7 +17,7 @@ pub view ShelfDialog(on.close) {
         <ShelvedTin
           tin={tin}
           on.choose={
-            session.choose_tin(tin)
+            tins.choose(tin)
             on.close()
           }
         />

@@ -5,6 +5,8 @@ import ../rules/hookup { Terminal, terminals }
 import ../rules/pencil { tools }
 import ../rules/solver { reading }
 import ../session
+import ../session/measuring
+import ../session/sketching
 import ./current { Current }
 import ./layout { Route, lead_path, plan_height, plan_width, position, route }
 import ./parts { Symbol, part_length }
@@ -24,7 +26,7 @@ pub view Sketch() {
     <Sheet/>
     <p class="prediction">
       "Hooked up like the tin, this would read "
-      <strong>"{reading(session.drawing, session.hooked).text()} mA"</strong>"."
+      <strong>"{reading(session.drawing, measuring.hooked).text()} mA"</strong>"."
     </p>
     if is_sealed { <PryBar/> }
   </section>
@@ -34,23 +36,23 @@ view HistoryButtons() {
   <button
     class="icon ghost small"
     aria-label="Undo"
-    disabled={not session.history.can_undo()}
-    on.click={session.undo_drawing()}
+    disabled={not sketching.history.can_undo()}
+    on.click={sketching.undo_drawing()}
   >
     <Icon name={icons.undo_2}/>
   </button>
   <button
     class="icon ghost small"
     aria-label="Redo"
-    disabled={not session.history.can_redo()}
-    on.click={session.redo_drawing()}
+    disabled={not sketching.history.can_redo()}
+    on.click={sketching.redo_drawing()}
   >
     <Icon name={icons.redo_2}/>
   </button>
   <button
     class="ghost small"
     disabled={session.drawing.branches.is_empty()}
-    on.click={session.clear_drawing()}
+    on.click={sketching.clear_drawing()}
   >
     "Clear"
   </button>
@@ -59,7 +61,7 @@ view HistoryButtons() {
 view Tools() {
   <div class="tools" role="group" aria-label="Part to draw">
     for index, tool in tools key index {
-      <button aria-pressed={session.tool == tool} on.click={session.choose_tool(tool)}>
+      <button aria-pressed={sketching.tool == tool} on.click={sketching.choose_tool(tool)}>
         match tool {
           :pencil(part) => {
             <svg viewBox="-32 -15 64 30" aria-hidden="true"><Symbol part={part}/></svg>
@@ -82,7 +84,7 @@ view Sheet() {
           class="reach"
           role="presentation"
           d={route(place, has_tag).path()}
-          on.click={session.use_tool(place)}
+          on.click={sketching.use_tool(place)}
         />
         if session.drawing.at(place) is none { <Vacancy route={route(place, has_tag)}/> }
       }
@@ -92,9 +94,9 @@ view Sheet() {
       if session.last_hint is some(:correction(made)) {
         <Mark route={route(made.place(), has_tag)}/>
       }
-      <Current circuit={session.drawing} hookup={session.hooked} has_tag={has_tag}/>
-      if session.hooked.yellow is some(span) { <path class="spare yellow" d={lead_path(span)}/> }
-      if session.hooked.green is some(span) { <path class="spare green" d={lead_path(span)}/> }
+      <Current circuit={session.drawing} hookup={measuring.hooked} has_tag={has_tag}/>
+      if measuring.hooked.yellow is some(span) { <path class="spare yellow" d={lead_path(span)}/> }
+      if measuring.hooked.green is some(span) { <path class="spare green" d={lead_path(span)}/> }
       for terminal in terminals { <Ring terminal={terminal}/> }
       if has_tag {
         <g transform="translate({position(:tag).text()})">
@@ -110,14 +112,14 @@ view Sheet() {
         aria-label={seat_label(place)}
         style.left="{seat.x * 100.0 / plan_width}%"
         style.top="{seat.y * 100.0 / plan_height}%"
-        on.click={session.use_tool(place)}
+        on.click={sketching.use_tool(place)}
       ></button>
     }
   </div>
 }
 
 fn instruction() -> Text {
-  match session.tool {
+  match sketching.tool {
     :eraser => "Pick a part to rub it out."
     :pencil(:diode) => "Pick a place for a diode, and again to turn it round."
     :pencil(:wire) => "Pick a place for a wire."
@@ -157,8 +159,8 @@ view Inked(branch: Branch, route: Route) {
 view Ring(terminal: Terminal) {
   <g
     class="ring"
-    class.red={session.hooked.red == terminal}
-    class.black={session.hooked.black == terminal}
+    class.red={measuring.hooked.red == terminal}
+    class.black={measuring.hooked.black == terminal}
     transform="translate({position(terminal).text()})"
   >
     <circle r="19"/><text>{terminal.label}</text>

@@ -5,6 +5,7 @@ import ../rules/circuit { Node, Place }
 import ../rules/fraction { Fraction }
 import ../rules/working { Carried, Working, working_of }
 import ../session
+import ../session/measuring
 import ../session/saving
 import ./written_sum { WrittenSum, place_name }
 
@@ -27,14 +28,14 @@ pub view WorkingPaper() {
 }
 
 view Pieces() {
-  live drawn = working_of(session.drawing, session.hooked)
+  live drawn = working_of(session.drawing, measuring.hooked)
 
   // The tin's contents can only be had once the lid is off.
-  live tin = session.opened.map(opened => working_of(opened.contents, session.hooked))
+  live tin = session.opened.map(opened => working_of(opened.contents, measuring.hooked))
 
   <div class="pieces">
     <p class="hooked">
-      "Hooked up " <strong>{session.hooked.label()}</strong> ". "
+      "Hooked up " <strong>{measuring.hooked.label()}</strong> ". "
       if @tin is none {
         "The tin's working comes when the lid is off."
       } else {
