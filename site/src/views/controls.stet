@@ -4,6 +4,7 @@ import ../rules/fraction { Fraction }
 import ../rules/hookup { Clip, span_label, spans, terminals }
 import ../rules/solver { apparent_kilohms }
 import ../session
+import ../session/hints
 import ../session/measuring
 import ./hint_note { HintNote }
 
@@ -42,8 +43,8 @@ view Actions() {
     <button
       class="take-hint"
       data-tip={hint_tip()}
-      disabled={session.knows_enough and session.correction is none}
-      on.click={session.take_hint()}
+      disabled={session.knows_enough and hints.correction is none}
+      on.click={hints.give()}
     >
       <Icon name={icons.lightbulb}/>
       if session.attempt.took_hint { "Hint (free)" } else { "Hint (costs a star)" }
@@ -54,7 +55,7 @@ view Actions() {
 
 fn hint_tip() -> Text {
   if not session.knows_enough { return "Sets up a telling hookup" }
-  if session.correction is none { return "There's nothing left to put right" }
+  if hints.correction is none { return "There's nothing left to put right" }
   "Puts one place in your drawing right"
 }
 

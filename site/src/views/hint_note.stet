@@ -3,11 +3,11 @@
 import widgets/floating
 import ../rules/circuit { Branch }
 import ../rules/correction { Correction }
-import ../session { Hint }
+import ../session/hints { Hint }
 
 pub view HintNote() {
   <div role="status">
-    if session.last_hint is some(hint) { <Note key={session.hints_given} text={words_for(hint)}/> }
+    if hints.standing is some(hint) { <Note key={hints.note_key} text={words_for(hint)}/> }
   </div>
 }
 
@@ -29,7 +29,7 @@ view Note(text: Str) {
 fn words_for(hint: Hint) -> Text {
   match hint {
     :hookup(hookup) => "{hookup.label()} is a telling hookup. Take a reading."
-    :correction(made) => report(made)
+    :correction(made, _) => report(made)
   }
 }
 

@@ -5,6 +5,7 @@ import ../rules/hookup { Terminal, terminals }
 import ../rules/pencil { tools }
 import ../rules/solver { reading }
 import ../session
+import ../session/hints
 import ../session/measuring
 import ../session/sketching
 import ./current { Current }
@@ -91,7 +92,7 @@ view Sheet() {
       for branch in session.drawing.branches {
         <Inked branch={branch} route={route(branch.place, has_tag)}/>
       }
-      if session.last_hint is some(:correction(made)) {
+      if hints.standing is some(:correction(made, _)) {
         <Mark route={route(made.place(), has_tag)}/>
       }
       <Current circuit={session.drawing} hookup={measuring.hooked} has_tag={has_tag}/>

@@ -1,9 +1,9 @@
 // Hint, from the button to the stars: first its price, then what it does, and then its note.
 import test_tabs { BrowserTab, css, open_tab, wait }
-import ./rules/circuit { Place }
-import ./spots { click_at, scroll_to }
-import ./views/layout { route }
-import ./student {
+import ../rules/circuit { Place }
+import ../spots { click_at, scroll_to }
+import ../views/layout { route }
+import ../student {
   click_each, clip, draw, hint, hookup_shown, open_tin, parts_drawn, pry, pry_anyway,
   read_hints_until_enough, save_key, save_of, take_down, take_reading,
 }
