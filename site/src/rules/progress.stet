@@ -5,6 +5,8 @@ import ./hookup { Hookup }
 import ./shelf { Tin }
 import ./solver { reading }
 
+part save_text
+
 // There's a star for each of these, but none unless the drawing is right.
 pub data Score { is_right: Bool, is_within_par: Bool, is_unaided: Bool }
 
@@ -69,46 +71,6 @@ pub fn Progress.new() -> Progress {
   claim result.entries.is_empty()
 
   Progress {}
-}
-
-pub fn is_damaged(save: Str) -> Bool { json.try_decode<Progress>(save) is none }
-
-// A tin that can't be read starts again, and doesn't take the others with it.
-pub fn read_save(save: Str) -> Progress? {
-  // Otherwise the page would fall back on what an older page saved.
-  claim result is not none
-
-  if json.try_decode<Progress>(save) is some(whole) { return whole }
-
-  // A damaged save may not even be JSON, so each tin's part is found by its name.
-  var progress = Progress()
-  for tin in Tin.all {
-    name = json.encode(tin)
-    pieces = save.split_text(name)
-    for index in 1..pieces.size {
-      if pieces[index - 1].trim_end().ends_with(":") { progress.tin = tin }
-      work = through_first_object(pieces[index]) else continue
-
-      // It's read as a save of its own, since only a whole save has its older layouts upgraded.
-      alone = json.try_decode<Progress>(`{"entries":[[` + name + work + "]]}") else continue
-      if alone.entries.get(tin) is some(entry) { progress.entries[tin] = entry }
-    }
-  }
-
-  progress
-}
-
-// Returns none if the text ends before that object does. No string in a save has a brace in it.
-fn through_first_object(text: Str) -> Str? {
-  var depth = 0
-  for index, byte in text.bytes {
-    if byte == '{' { depth += 1 }
-    if byte != '}' { continue }
-    depth -= 1
-    if depth == 0 { return text.first_bytes(index + 1) }
-  }
-
-  none
 }
 
 pub fn Progress.entry(self, tin: Tin) -> Entry {
