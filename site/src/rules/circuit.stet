@@ -26,6 +26,11 @@ pub table Place | start: Node | end: Node {
   d_tag         | :d          | :tag
 }
 
+// As in "A–B" or "A–tag".
+pub fn Place.label(self) -> Text {
+  "{@start.label}–{if @end == :tag { "tag" } else { @end.label }}"
+}
+
 pub fn places(has_tag: Bool) -> List<Place> {
   Place.all.filter(place => has_tag or place.end != :tag)
 }

@@ -16,3 +16,6 @@ test "a part replaces the one in its place, and leaves the others" {
   expect circuit.without(:ab).branches == [wire]
   expect circuit.at(:ab) == diode and circuit.at(:ac) is none
 }
+
+expect Place.all.map(place => place.label()).join(" ")
+  == "A–B A–C A–D B–C B–D C–D A–tag B–tag C–tag D–tag"

@@ -60,11 +60,9 @@ pub fn Hookup.leads(self) -> List<Branch> {
   spans.filter(span => @bridges(span)).map(span => Branch { place: span, part: :wire })
 }
 
-pub fn span_label(place: Place) -> Text { "{place.start.label}–{place.end.label}" }
-
 pub fn Hookup.label(self) -> Text {
   clips = "+{@red.label} −{@black.label}"
-  bridged = @leads().map(lead => span_label(lead.place))
+  bridged = @leads().map(lead => lead.place.label())
   if bridged.is_empty() { clips } else { "{clips}, bridging {bridged.join(" and ")}" }
 }
 

@@ -70,12 +70,6 @@ pub fn reading(circuit: Circuit, hookup: Hookup) -> Fraction {
   Fraction(flow.meter, flow.scale)
 }
 
-// The kilohms of the one resistor that would give this reading, or none if no current flows.
-pub fn apparent_kilohms(milliamps: Fraction) -> Fraction? {
-  if milliamps.top <= 0 { return none }
-  Fraction(battery_volts * milliamps.bottom - battery_kilohms * milliamps.top, milliamps.top)
-}
-
 pub fn solve(network: Network) -> Flow {
   claim obeys_laws(network, result), result.is_modest()
   claim physics.is_possible(network, result)

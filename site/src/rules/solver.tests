@@ -45,12 +45,6 @@ test "a rectifier feeds its load either way round" {
   expect milliamps(rectifier, hookup: Hookup { red: :d, black: :c }) == "12"
 }
 
-test "a reading tells what resistance the tin shows" {
-  expect apparent_kilohms(Fraction(60, 11)) == Fraction(6, 5)
-  expect apparent_kilohms(Fraction(12, 1)) == Fraction(0, 1)
-  expect apparent_kilohms(Fraction(0, 1)) is none
-}
-
 test "hookups that are alike read the same" (branches: [Branch; 6], hookup: Hookup) {
   expected = match useful_hookups.first_where(it => it.is_like(hookup)) {
     some(useful) => milliamps(branches, hookup: useful)

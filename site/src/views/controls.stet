@@ -1,8 +1,8 @@
 // The buttons below the bench, which set up a hookup and take its reading.
 import icons { Icon }
 import ../rules/fraction { Fraction }
-import ../rules/hookup { Clip, span_label, spans, terminals }
-import ../rules/solver { apparent_kilohms }
+import ../rules/hookup { Clip, spans, terminals }
+import ../rules/likeness { likeness_of }
 import ../session
 import ../session/hints
 import ../session/measuring
@@ -81,11 +81,11 @@ view LeadButtons() {
     for span in spans {
       <button
         class={if measuring.hooked.green == span { "green" } else { "yellow" }}
-        aria-label="Bridge {span_label(span)}"
+        aria-label="Bridge {span.label()}"
         aria-pressed={measuring.hooked.bridges(span)}
         on.click={measuring.toggle_lead(span)}
       >
-        {span_label(span)}
+        {span.label()}
       </button>
     }
   </div>
@@ -97,7 +97,11 @@ fn caption(meter: Fraction?, is_short: Bool) -> Text {
   }
 
   milliamps = meter else return "Drag a clip to move it, or drag between terminals to bridge them."
-  kilohms = apparent_kilohms(milliamps) else return "0 mA: there's no way from red to black."
-  likeness = if kilohms.top == 0 { "a plain wire" } else { "{kilohms.text()} kΩ" }
-  "{milliamps.text()} mA: from red to black, the tin acts like {likeness}."
+  meaning = match likeness_of(milliamps) {
+    :no_path => "there's no way from red to black"
+    :wire => "from red to black, the tin acts like a plain wire"
+    :resistor(kilohms) => "from red to black, the tin acts like {kilohms.text()} kΩ"
+  }
+
+  "{milliamps.text()} mA: {meaning}."
 }

@@ -2,8 +2,9 @@
 import fields
 import extra/data_table { Query, column }
 import ../rules/deduction { Measurement, explains }
-import ../rules/hookup { Hookup, span_label }
-import ../rules/solver { apparent_kilohms, reading }
+import ../rules/hookup { Hookup }
+import ../rules/likeness { likeness_of }
+import ../rules/solver { reading }
 import ../session
 import ../session/measuring
 
@@ -14,10 +15,10 @@ fn line_for(index: Int, measurement: Measurement) -> Line {
   Line {
     number: index + 1,
     meter: "{measurement.milliamps.text()} mA",
-    likeness: match apparent_kilohms(measurement.milliamps) {
-      none => "no path"
-      some(kilohms) if kilohms.top == 0 => "like a wire"
-      some(kilohms) => "like {kilohms.text()} kΩ"
+    likeness: match likeness_of(measurement.milliamps) {
+      :no_path => "no path"
+      :wire => "like a wire"
+      :resistor(kilohms) => "like {kilohms.text()} kΩ"
     },
     drawn: "{reading(session.drawing, measurement.hookup).text()} mA",
     agrees: explains(session.drawing, measurement),
@@ -116,7 +117,7 @@ view Recall(hookup: Hookup) {
   >
     <span class="red">"+{hookup.red.label}"</span>
     <span class="black">"−{hookup.black.label}"</span>
-    if hookup.yellow is some(span) { <span class="yellow">{span_label(span)}</span> }
-    if hookup.green is some(span) { <span class="green">{span_label(span)}</span> }
+    if hookup.yellow is some(span) { <span class="yellow">{span.label()}</span> }
+    if hookup.green is some(span) { <span class="green">{span.label()}</span> }
   </button>
 }

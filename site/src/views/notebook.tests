@@ -1,6 +1,6 @@
 import json
 import test_tabs { css, open_tab }
-import ../rules/hookup { Hookup, every_hookup, span_label, useful_hookups }
+import ../rules/hookup { Hookup, every_hookup, useful_hookups }
 import ../rules/shelf { Tin }
 import ../rules/solver { reading }
 import ../student { click_each, hint, open_tin, save_key, take_reading }
@@ -50,7 +50,7 @@ test "a long notebook shows every reading beside its hookup, in one list" {
   tab = open_tin("Shortbread")
   var labels = List<Text>(), meters = List<Text>()
   for index, hookup in useful_hookups[..30] {
-    bridged = hookup.leads().map(lead => span_label(lead.place))
+    bridged = hookup.leads().map(lead => lead.place.label())
     take_reading(tab, hookup.red.label, hookup.black.label, bridging: bridged.map(it => it[..]))
     labels += ["+{hookup.red.label}", "−{hookup.black.label}"] + bridged
     meters.push("{reading(Tin.shortbread.contents(1), hookup).text()} mA")

@@ -7,7 +7,7 @@ import ../rules/working { Carried, Working, working_of }
 import ../session
 import ../session/measuring
 import ../session/saving
-import ./written_sum { WrittenSum, place_name }
+import ./written_sum { WrittenSum }
 
 pub view WorkingPaper() {
   <section class="paper light working" aria-label="The working">
@@ -129,7 +129,7 @@ fn current_lines(drawn: Working, tin: Working?) -> List<Line> {
       in_tin = if tin is some(working) { carried_at(working, place, is_lead) } else { none }
       if in_drawing is none and in_tin is none { continue }
       lines.push(Line {
-        name: place_name(place),
+        name: place.label(),
         drawn: current_text(in_drawing),
         drawn_part: part_text(in_drawing),
         tin: if tin is none { "" } else { current_text(in_tin) },

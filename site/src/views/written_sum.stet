@@ -1,7 +1,5 @@
 // A circuit's sum, as a student would write it.
-import ../rules/circuit { Place }
 import ../rules/fraction { Fraction }
-import ../rules/hookup { span_label }
 import ../rules/laws { battery_kilohms, battery_volts }
 import ../rules/sum { Piece, Step }
 import ../rules/working { Working }
@@ -54,7 +52,7 @@ view WrittenStep(step: Step) {
 
 view Named(piece: Piece) {
   name = match piece.source {
-    :resistor(place) => place_name(place)
+    :resistor(place) => place.label()
     :step(number) => "step {number}"
   }
 
@@ -72,8 +70,4 @@ view LastLine(kilohms: Fraction, milliamps: Fraction) {
 
 view Equation(left: Str, right: Str) {
   <p class="equation">"{left} " <span>"= {right}"</span></p>
-}
-
-pub fn place_name(place: Place) -> Text {
-  if place.end == :tag { "{place.start.label}–tag" } else { span_label(place) }
 }
