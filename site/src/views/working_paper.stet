@@ -57,21 +57,27 @@ view Pieces() {
   </div>
 }
 
-// `tin` and `tin_part` are empty while the lid is on.
-data Line { name: Text, drawn: Text, tin: Text, drawn_part: Text = "", tin_part: Text = "" }
+// What a line says of one circuit. Only a current has a part or a direction.
+data Cell { part: Text? = none, value: Text, direction: Text? = none }
+pub Cell is fields.Fields
+
+// `tin` is none while the lid is on.
+data Line { name: Text, drawn: Cell, tin: Cell? }
 pub Line is fields.Fields
 
-fn Line.differs(self) -> Bool { @tin != "" and (@tin != @drawn or @tin_part != @drawn_part) }
+fn Line.differs(self) -> Bool { @tin is some(tin) and tin != @drawn }
+
+// A lead has the same name as the part that it bridges.
+fn Line.id(self) -> Text { "{@name} {@drawn.part else ""}" }
 
 view Comparison(title: Str, subject: Str, lines: List<Line>) {
   live columns = [
     column("name", subject, sortable: false),
-    column("tin", "The tin", sortable: false),
-    column("drawn", "Your drawing", sortable: false),
+    column("tin", "The tin", sortable: false, has_data: false),
+    column("drawn", "Your drawing", sortable: false, has_data: false),
   ].filter(it => it.field != "tin" or session.attempt.is_open)
 
-  // A lead has the same name as the part that it bridges.
-  live table = data_table.table(lines, line => "{line.name} {line.drawn_part}", @columns, Query {})
+  live table = data_table.table(lines, line => line.id(), @columns, Query {})
 
   <h3>{title}</h3>
   <data_table.Table
@@ -83,8 +89,8 @@ view Comparison(title: Str, subject: Str, lines: List<Line>) {
   >
     view cell(line, field) {
       match field {
-        "tin" => <Value class="of-tin" part={line.tin_part} text={line.tin}/>
-        "drawn" => <Value class="of-drawing" part={line.drawn_part} text={line.drawn}/>
+        "tin" => if line.tin is some(tin) { <Value class="of-tin" shown={tin}/> }
+        "drawn" => <Value class="of-drawing" shown={line.drawn}/>
         else => {
           <span class="name">{line.name}</span>
           if line.differs() {
@@ -96,14 +102,12 @@ view Comparison(title: Str, subject: Str, lines: List<Line>) {
   </data_table.Table>
 }
 
-view Value(part: Str, text: Str, ...div) {
-  (amount, direction) = text.cut_text(" from ")
-
+view Value(shown: Cell, ...div) {
   <div ...>
-    if part != "" { <small>{part}</small> }
+    if shown.part is some(part) { <small>{part}</small> }
     <span class="value">
-      {amount}
-      if direction is some(ends) { " " <span class="direction">"from {ends}"</span> }
+      {shown.value}
+      if shown.direction is some(direction) { " " <span class="direction">{direction}</span> }
     </span>
   </div>
 }
@@ -111,13 +115,13 @@ view Value(part: Str, text: Str, ...div) {
 fn voltage_lines(drawn: Working, tin: Working?) -> List<Line> {
   Node.all.filter(node => node != :tag or session.stock.has_tag).map(node => Line {
     name: if node == :tag { "Tag" } else { node.label },
-    drawn: voltage_text(drawn, node),
-    tin: tin.map(it => voltage_text(it, node)) else "",
+    drawn: voltage_cell(drawn, node),
+    tin: tin.map(it => voltage_cell(it, node)),
   })
 }
 
-fn voltage_text(working: Working, node: Node) -> Text {
-  working.volts[Int(node)].map(volts => "{volts.text()} V") else "floating"
+fn voltage_cell(working: Working, node: Node) -> Cell {
+  Cell { value: working.volts[Int(node)].map(volts => "{volts.text()} V") else "floating" }
 }
 
 // There's a line for each place that has a part in either circuit, and then one for each lead.
@@ -130,10 +134,8 @@ fn current_lines(drawn: Working, tin: Working?) -> List<Line> {
       if in_drawing is none and in_tin is none { continue }
       lines.push(Line {
         name: place.label(),
-        drawn: current_text(in_drawing),
-        drawn_part: part_text(in_drawing),
-        tin: if tin is none { "" } else { current_text(in_tin) },
-        tin_part: part_text(in_tin),
+        drawn: current_cell(in_drawing),
+        tin: if tin is none { none } else { current_cell(in_tin) },
       })
     }
   }
@@ -145,18 +147,22 @@ fn carried_at(working: Working, place: Place, is_lead: Bool) -> Carried? {
   working.currents.first_where(it => it.branch.place == place and it.is_lead == is_lead)
 }
 
-fn part_text(found: Carried?) -> Text {
-  Carried { branch, is_lead, .. } = found else return ""
-  if is_lead { return "spare lead" }
-  if branch.part == :diode { branch.label() } else { branch.part.label() }
+fn current_cell(found: Carried?) -> Cell {
+  carried = found else return Cell { value: "no part" }
+  part = part_text(carried)
+  if carried.is_off() { return Cell { part, value: "off" } }
+  milliamps = carried.milliamps else return Cell { part, value: "shared" }
+  if milliamps.top == 0 { return Cell { part, value: "0 mA" } }
+  (start, end) = (carried.branch.from().label, carried.branch.to().label)
+  Cell {
+    part,
+    value: "{Fraction(milliamps.top.abs(), milliamps.bottom).text()} mA",
+    direction: if milliamps.top > 0 { "from {start} to {end}" } else { "from {end} to {start}" },
+  }
 }
 
-fn current_text(found: Carried?) -> Text {
-  carried = found else return "no part"
-  if carried.is_off() { return "off" }
-  milliamps = carried.milliamps else return "shared"
-  if milliamps.top == 0 { return "0 mA" }
-  (from, to) = (carried.branch.from().label, carried.branch.to().label)
-  if milliamps.top > 0 { return "{milliamps.text()} mA from {from} to {to}" }
-  "{Fraction(-milliamps.top, milliamps.bottom).text()} mA from {to} to {from}"
+fn part_text(carried: Carried) -> Text {
+  Carried { branch, is_lead, .. } = carried
+  if is_lead { return "spare lead" }
+  if branch.part == :diode { branch.label() } else { branch.part.label() }
 }
