@@ -15,7 +15,7 @@ header {
 
 h1 { margin-right: auto; font-size: clamp(1.3rem, 4vw, 1.7rem); color: var(--paper) }
 h1 em { font-weight: normal; color: var(--brass) }
-header :is(.to-help, .to-shelf) { border-color: #ffffff26; background: #ffffff0f }
+header :is(.to-help, .to-shelf) { border-color: var(--mat-edge); background: var(--mat-button) }
 .total { color: var(--brass) }
 
 main {

@@ -8,14 +8,14 @@
   flex: 1;
   min-width: 0;
   padding-inline: 0;
-  border: 1px solid #ffffff26;
-  background: #ffffff0f;
+  border: 1px solid var(--mat-edge);
+  background: var(--mat-button);
   color: var(--paper);
 }
 
-.choices button:hover { background: #ffffff26 }
+.choices button:hover { background: var(--mat-edge) }
 .choices button[aria-pressed="true"] { border-color: #ffffffb0; font-weight: bold }
-.choices .red[aria-pressed="true"] { background: #c93a2b; color: white }
+.choices .red[aria-pressed="true"] { background: var(--red-clip); color: white }
 .choices .black[aria-pressed="true"] { background: var(--black); color: white }
 .choices .yellow[aria-pressed="true"] { background: var(--yellow); color: black }
 .choices .green[aria-pressed="true"] { background: var(--green); color: black }

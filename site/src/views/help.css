@@ -1,4 +1,4 @@
-.help { width: min(40rem, 96vw); max-width: none; background: var(--paper); color: #2d2921 }
+.help { width: min(40rem, 96vw); max-width: none; background: var(--paper); color: var(--print) }
 .help > * { margin-block: 0 0.55rem }
 header { display: flex; align-items: center; justify-content: space-between }
 h2 { font-size: 1.5rem }

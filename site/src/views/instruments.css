@@ -2,11 +2,11 @@
 .battery text { fill: var(--paper); font-size: 15px }
 .battery .volts { font-size: 29px; font-weight: bold }
 
-.case { fill: #3a261c; stroke: #65463380; stroke-width: 3 }
-.apron { fill: #3a261c }
+.case { fill: var(--meter-case); stroke: #65463380; stroke-width: 3 }
+.apron { fill: var(--meter-case) }
 .face { fill: var(--paper) }
-.mark line { stroke: #33291f; stroke-width: 1.5 }
-.mark text { fill: #33291f; font-size: 15px }
+.mark line { stroke: var(--meter-scale); stroke-width: 1.5 }
+.mark text { fill: var(--meter-scale); font-size: 15px }
 .unit { fill: #75664f; font: italic 15px var(--font-heading) }
 .needle { stroke: #c22f20; stroke-width: 2.5; stroke-linecap: round }
 .window { fill: #150e0a; stroke: #a9853a }

@@ -1,5 +1,5 @@
 .tally { color: var(--ink) }
-.tally.over { color: #a82a1c }
+.tally.over { color: var(--red-ink) }
 .method { margin: 0.5rem 0; padding-left: 1.4rem; font: 1.08rem/1.45 var(--font-heading); color: var(--ink) }
 .method li + li { margin-top: 0.7rem }
 
@@ -8,20 +8,17 @@
 .bar { height: 0.5rem; overflow: hidden; border-radius: 1rem; background: #22335c1f }
 .bar div { height: 100%; background: var(--ink); transition: width 0.6s }
 .settled .bar { background: #2d8a58 }
-.enough { font-weight: 600; color: #1b6a40 }
+.enough { font-weight: 600; color: var(--green-ink) }
 
-.readings { border: none; background: none }
-.readings :global(tr) { --row-background: var(--paper) }
-.readings :global(th) { background: var(--paper) }
-.readings :global(:is(th, td)) { padding: 0.35rem 0.3rem; white-space: normal }
-.readings :global(tr:has([aria-current="true"])) { --row-background: #f0e2b8 }
-.likeness { display: block; color: #6b6250 }
-.drawn { color: #a82a1c }
-.drawn.agrees { color: #1b6a40 }
+.readings :global(:is(th, td)) { padding: 0.35rem 0.3rem }
+.readings :global(tr:has([aria-current="true"])) { --row-background: var(--marked-row) }
+.likeness { display: block; color: var(--pencil) }
+.drawn { color: var(--red-ink) }
+.drawn.agrees { color: var(--green-ink) }
 
 .recall { display: grid; grid-template-columns: 2.2rem 2.2rem; gap: 2px; width: auto; padding: 0 }
 .recall span { border-radius: 4px; font-size: 0.78rem; font-weight: bold; line-height: 1.55; text-align: center }
-.red { background: #c93a2b; color: white }
+.red { background: var(--red-clip); color: white }
 .black { background: var(--black); color: white }
 .yellow { background: var(--yellow) }
 .green { background: var(--green) }

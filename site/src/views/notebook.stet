@@ -90,7 +90,7 @@ view Readings() {
   live query = Query { page_size: @lines.size }
   live table = data_table.table(@lines, line => "{line.number}", @columns, @query)
 
-  <data_table.Table table={@table} label="Readings" cards={false} class="readings">
+  <data_table.Table table={@table} label="Readings" cards={false} class="paper-table readings">
     view cell(line, field) {
       match field {
         "hookup" => if session.measurements.get(line.number - 1) is some(taken) {

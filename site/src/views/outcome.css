@@ -1,11 +1,11 @@
-.outcome { --tone: #a8322a; border-top: 6px solid var(--tone); outline: none }
+.outcome { --tone: var(--alarm); border-top: 6px solid var(--tone); outline: none }
 .outcome.right { --tone: #1f7a4b }
 h2 { font-size: 1.35rem; color: var(--tone) }
-.inventory { font-size: 0.85rem; color: #5c5444 }
+.inventory { font-size: 0.85rem; color: var(--dark-pencil) }
 .inventory span { white-space: nowrap }
 
 .stars { display: flex; margin: 0; padding: 0; list-style: none }
-.stars li { flex: 1; margin: 0; font-size: 0.85rem; text-align: center; color: #6b6250 }
+.stars li { flex: 1; margin: 0; font-size: 0.85rem; text-align: center; color: var(--pencil) }
 .stars li::before { content: "☆"; display: block; font-size: 2.4rem; line-height: 1 }
 .stars .earned { color: inherit; font-weight: 600 }
 .stars .earned::before { content: "★"; color: #d69a13 }

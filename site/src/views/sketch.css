@@ -16,7 +16,7 @@
 /* It shrinks to stay on one line, so that choosing a tool doesn't move the sheet. */
 .instruction {
   margin: 0;
-  color: #5b6684;
+  color: var(--faded-ink);
   font: italic min(1rem, 4cqi) var(--font-heading);
   text-align: center;
 }
@@ -27,17 +27,17 @@ section { container-type: inline-size }
   --current-color: #f08a12;
   position: relative;
   border-radius: 4px;
-  outline: 1px solid #22335c26;
+  outline: 1px solid var(--ruling);
   background:
     linear-gradient(#22335c12 1px, transparent 0) 0 0 / 16px 16px,
     linear-gradient(90deg, #22335c12 1px, transparent 0) 0 0 / 16px 16px,
-    #fffdf6;
+    var(--sheet);
   color: var(--ink);
 }
 
 .graph-paper svg { display: block; width: 100%; pointer-events: none }
 text { fill: currentColor; font-size: 17px; font-weight: bold }
-.note { fill: #5b6684; font: italic 18px var(--font-heading) }
+.note { fill: var(--faded-ink); font: italic 18px var(--font-heading) }
 
 .reach { fill: none; stroke: transparent; stroke-width: 22; pointer-events: stroke; cursor: pointer }
 
@@ -51,13 +51,15 @@ text { fill: currentColor; font-size: 17px; font-weight: bold }
 
 .vacancy { fill: none; stroke: #8f9ab5; stroke-width: 1.5 }
 .guide { stroke-dasharray: 3 6 }
-.halo { fill: none; stroke: #fffdf6; stroke-width: 13 }
+
+/* The halo is the sheet's own color, so it shows only where it hides another line. */
+.halo { fill: none; stroke: var(--sheet); stroke-width: 13 }
 .line { fill: none; stroke: currentColor; stroke-width: 3; stroke-linejoin: round }
 
-.ring circle { fill: #fffdf6; stroke: currentColor; stroke-width: 3 }
+.ring circle { fill: var(--sheet); stroke: currentColor; stroke-width: 3 }
 .ring text { font: bold 21px var(--font-heading) }
 
-.ring.red circle { fill: #c93a2b }
+.ring.red circle { fill: var(--red-clip) }
 .ring.black circle { fill: var(--black) }
 .ring:is(.red, .black) text { fill: white }
 

@@ -12,7 +12,7 @@
 }
 
 .switch input { margin: 0 }
-.aside, .hooked { font-size: 0.85rem; color: #5c5444 }
+.aside, .hooked { font-size: 0.85rem; color: var(--dark-pencil) }
 
 .pieces, .sums { display: grid; grid-template-columns: minmax(0, 1fr); gap: 0.8rem 1.5rem }
 
@@ -28,15 +28,12 @@ h3 { font-size: 1.1rem }
   .sums { grid-template-columns: none; grid-auto-flow: column; grid-auto-columns: minmax(0, 1fr) }
 }
 
-.lines { border: none; background: none }
 .lines :global(table) { table-layout: fixed; width: 100% }
-.lines :global(tr) { --row-background: var(--paper) }
-.lines :global(tr:has(.differs)) { --row-background: #f0e2b8 }
-.lines :global(th) { background: var(--paper) }
+.lines :global(tr:has(.differs)) { --row-background: var(--marked-row) }
 .lines :global(th:first-child) { width: 4.4rem }
-.lines :global(:is(th, td)) { height: auto; padding: 0.3rem; border-color: #22335c26; box-shadow: none; line-height: 1.3; white-space: normal }
-.lines small { display: block; color: #6b6250 }
+.lines :global(:is(th, td)) { height: auto; padding: 0.3rem; border-color: var(--ruling); box-shadow: none; line-height: 1.3 }
+.lines small { display: block; color: var(--pencil) }
 .direction { display: inline-block }
 .name { font-weight: bold }
-.differs { margin-left: 0.3em; font-weight: bold; color: #a82a1c }
+.differs { margin-left: 0.3em; font-weight: bold; color: var(--red-ink) }
 .lines :is(.of-tin, .of-drawing) { color: var(--ink) }

@@ -85,7 +85,7 @@ view Comparison(title: Str, subject: Str, lines: List<Line>) {
     label={title}
     empty="Nothing is drawn."
     cards={false}
-    class="lines"
+    class="paper-table lines"
   >
     view cell(line, field) {
       match field {
