@@ -1,4 +1,5 @@
 @import "stet/look";
+@import "./forced_colors.css";
 
 @palette { color: #e0b04c; gray: warm }
 
@@ -64,7 +65,8 @@ svg text {
   user-select: none;
 }
 
-/* Automatic dark mode would darken the paper, and leave what's drawn on it as it is. */
+/* Automatic dark mode would darken the paper, and leave what's drawn on it as it is. This stops
+   that only with a dark system theme. */
 .light { color-scheme: only light }
 
 .paper {

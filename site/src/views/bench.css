@@ -21,9 +21,3 @@ svg { display: block; width: 100%; overflow: visible; pointer-events: none }
 
 /* Cables mustn't hide what's in an open tin. */
 .open :global(.cable) { opacity: 0.55 }
-
-/* A high-contrast theme takes the mat away, so the bench brings a piece of its own. */
-@media (forced-colors: active) {
-  .bench { forced-color-adjust: none; background: color-mix(in srgb, var(--mat), white 5%) }
-  .handle { border: 0 }
-}

@@ -30,8 +30,3 @@
 
 .caption { min-height: 2lh; font-size: 0.9rem; text-align: center; color: #dbe7e1 }
 .free { margin: 0.5rem 0 0; font: italic 1.05rem var(--font-heading); text-align: center; color: var(--brass) }
-
-/* In a dark high-contrast theme, the black clip's color wouldn't show which button is chosen. */
-@media (forced-colors: active) {
-  .choices button[aria-pressed="true"] { border-color: Highlight; box-shadow: inset 0 0 0 2px Highlight }
-}

@@ -6,7 +6,3 @@ h2 { font-size: 1.5rem }
 .legend { display: flex; align-items: center; gap: 0.75rem }
 svg { flex: none; width: 3.2rem; color: var(--ink) }
 .formula { font: italic 1.4rem var(--font-heading); text-align: center; color: var(--ink) }
-
-@media (forced-colors: active) {
-  svg { color: CanvasText }
-}

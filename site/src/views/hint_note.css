@@ -14,7 +14,3 @@ div :global(.hint-note) {
   text-align: center;
   pointer-events: none;
 }
-
-@media (forced-colors: active) {
-  div :global(.hint-note) { border: 2px dashed }
-}

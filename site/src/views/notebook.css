@@ -22,8 +22,3 @@
 .black { background: var(--black); color: white }
 .yellow { background: var(--yellow) }
 .green { background: var(--green) }
-
-@media (forced-colors: active) {
-  .recall span { forced-color-adjust: none }
-  .yellow, .green { color: black }
-}

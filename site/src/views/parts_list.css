@@ -6,8 +6,3 @@ li { display: grid; flex: 0 1 5rem; gap: 0.15rem; font-size: 0.85rem; font-weigh
 svg { width: 100% }
 path { stroke: #70777a; stroke-width: 3 }
 p { font-size: 0.9rem }
-
-/* A diode is black, so it needs the slip behind it in any theme. */
-@media (forced-colors: active) {
-  svg { forced-color-adjust: none; border-radius: 4px; background: var(--slip) }
-}

@@ -84,9 +84,3 @@ text { fill: currentColor; font-size: 17px; font-weight: bold }
 }
 
 .final :is(.vacancy, .reach) { display: none }
-
-/* A high-contrast theme would change the paper and the ink, but not the marks that go with them. */
-@media (forced-colors: active) {
-  .graph-paper { forced-color-adjust: none }
-  .seat { border: 0 }
-}
