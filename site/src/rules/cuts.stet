@@ -1,5 +1,8 @@
 // Every way to cut the nodes in two. What the laws leave open is found by trying them all.
-import ./proofs/elimination { Nodes }
+import ./circuit { node_count }
+
+// Says of each node whether it's in the set.
+pub type Nodes = [Bool; node_count]
 
 pub const node_sets: List<Nodes> = List.filled_by(32, bits => {
   [bits % 2 == 1, bits / 2 % 2 == 1, bits / 4 % 2 == 1, bits / 8 % 2 == 1, bits / 16 == 1]

@@ -18,6 +18,9 @@ pub data Network { branches: List<Branch>, red: Node, black: Node }
 // which all have `scale` as their denominator.
 pub data Flow { scale: Int, volts: [Int; node_count], currents: List<Int>, meter: Int }
 
+// A height for each node. If every current runs from a higher node to a lower, none is in a loop.
+pub type Heights = [Int; node_count]
+
 // Numbers up to this can be checked with no risk of overflow.
 pub const modest = 1 << 58
 

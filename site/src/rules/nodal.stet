@@ -1,9 +1,10 @@
 // Solves a network of plain conductances, in whole numbers.
 import ./circuit { node_count }
+import ./cuts { Nodes }
 import ./proofs/building { carried, conducts_at_most, is_fed_at_most }
 import ./proofs/elimination {
-  Nodes, Rows, column_of, crossed, fed, is_cut_off, is_network, is_step, out_of,
-  step_leaves_a_network, vector_of,
+  column_of, crossed, fed, is_cut_off, is_network, is_step, out_of, step_leaves_a_network,
+  vector_of,
 }
 import ./proofs/matrix { identity }
 import ./proofs/stage { Limits, is_exact, is_small }
@@ -12,6 +13,8 @@ import ./proofs/stage { Limits, is_exact, is_small }
 const roomy = 1 << 60
 
 // Row n is Kirchhoff's law for node n. Its last column is the current that's fed in there.
+pub type Rows = [[Int; node_count + 1]; node_count]
+
 pub type Equations { pub readonly rows: Rows }
 
 // Each voltage is a fraction, with `scale` as its denominator.

@@ -1,7 +1,7 @@
 // The laws as mathematics, in numbers of any size, and what follows from them for every circuit
 // and hookup. None of this runs.
 import ./circuit { Branch, Node, Part, node_count }
-import ./laws { Flow, Network }
+import ./laws { Flow, Heights, Network }
 
 pub spec fn obeys_laws(network: Network, flow: Flow) -> Bool {
   is_balanced(network, flow) and parts_obey(network.branches, flow, network.branches.size)
@@ -13,8 +13,6 @@ pub spec fn is_possible(network: Network, flow: Flow) -> Bool {
   obeys_laws(network, flow)
     and (any heights: Heights { runs_down(heights, network.branches, flow.currents) })
 }
-
-pub type Heights = [Int; node_count]
 
 pub spec fn runs_down(heights: Heights, branches: [Branch], currents: [Int]) -> Bool {
   currents.size == branches.size

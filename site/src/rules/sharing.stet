@@ -4,12 +4,11 @@
 // No current goes round a loop, so the nodes have an order that every current runs down. Given an
 // order, each branch can carry a range of currents, and cuts tell whether those can be balanced.
 import ./circuit { Branch, node_count }
-import ./cuts { node_sets }
+import ./cuts { Nodes, node_sets }
 import ./fraction { Fraction }
-import ./laws { Flow, Network, drop_across }
-import ./physics { Heights, drop, is_possible, obeys_laws, runs_down }
+import ./laws { Flow, Heights, Network, drop_across }
+import ./physics { drop, is_possible, obeys_laws, runs_down }
 import ./proofs/currents as kirchhoff { across, crossing }
-import ./proofs/elimination { Nodes }
 import ./proofs/loops
 
 part proofs/balancing

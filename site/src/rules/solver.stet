@@ -1,22 +1,23 @@
 // Finds what flows in a circuit. It guesses which diodes conduct, works out what would follow, and
 // lets the laws decide whether the guess was right.
 import ./circuit { Branch, Circuit, has_at_most_ten_parts, node_count }
+import ./cuts { Nodes }
 import ./fraction { Fraction }
 import ./hookup { Hookup }
 import ./laws {
-  Flow, Network, battery_kilohms, battery_volts, drop_across, is_lawful, max_branches,
+  Flow, Heights, Network, battery_kilohms, battery_volts, drop_across, is_lawful, max_branches,
 }
 import ./nodal { Equations, Solution }
 import ./physics {
-  Heights, follows_guess, obeys_laws, runs_down, shorts_are_harmless, the_laws_allow_one_reading,
+  follows_guess, obeys_laws, runs_down, shorts_are_harmless, the_laws_allow_one_reading,
 }
 import ./proofs/building { carried, conducts_at_most, is_fed_at_most }
 import ./proofs/currents as kirchhoff {
   crossing, holds_its_links, lacks_only_links, link_currents, surplus,
 }
-import ./proofs/elimination { Nodes, fed, is_cut_off, is_fed_fairly, is_network }
+import ./proofs/elimination { fed, is_cut_off, is_fed_fairly, is_network }
 import ./proofs/groups as grouping {
-  Groups, are_right_voltages, follow_links, resisted, splits_no_group, spread,
+  are_right_voltages, follow_links, resisted, splits_no_group, spread,
 }
 import ./proofs/loops
 import ./proofs/stage { Limits }
@@ -25,6 +26,10 @@ part proofs/guesses
 
 // Every resistance divides this, which makes every conductance a whole number.
 const common_kilohms = 6
+
+// The battery acts like its own resistance, with this current fed in beside it. It's what a short
+// would draw, scaled as the conductances are.
+const battery_feed = battery_volts * common_kilohms / battery_kilohms
 
 // These are for the proof that nothing overflows. A scale is a determinant of four nodes' rows.
 const max_conductance = (max_branches + 1) * common_kilohms
@@ -115,7 +120,7 @@ fn flow_with(network: Network, is_link: [Bool]) -> Flow {
   claim follows_guess(network, is_link, result), result.is_modest()
   claim any heights: Heights { runs_down(heights, network.branches, result.currents) }
 
-  Solution { scale, volts } = voltages(network, is_link)
+  Solution { scale, volts } = solve_by_groups(network, is_link)
   across_clips = volts[Int(network.red)] - volts[Int(network.black)]
   meter = (battery_volts * scale - across_clips) / battery_kilohms
   currents = network.branches.map(branch => {
@@ -129,7 +134,7 @@ fn flow_with(network: Network, is_link: [Bool]) -> Flow {
 }
 
 // Nodes that are linked have the same voltage, so each group of them is solved as one node.
-fn voltages(network: Network, is_link: [Bool]) -> Solution {
+fn solve_by_groups(network: Network, is_link: [Bool]) -> Solution {
   proved require is_link.size == network.branches.size
   claim never panics
   claim are_right_voltages(network, is_link, result)
@@ -139,12 +144,12 @@ fn voltages(network: Network, is_link: [Bool]) -> Solution {
   (red, black) = (groups[Int(network.red)], groups[Int(network.black)])
   var equations = Equations()
   equations.connect(red, black, common_kilohms / battery_kilohms)
-  equations.feed(red, black, battery_volts * common_kilohms / battery_kilohms)
+  equations.feed(red, black, battery_feed)
   for done, branch in network.branches {
     invariant is_network(equations.rows, 1, 0),
       conducts_at_most(equations.rows, (done + 1) * common_kilohms)
     invariant every set: Nodes {
-      fed(equations.rows, set) == elimination.out_of(set, red, black, 72)
+      fed(equations.rows, set) == elimination.out_of(set, red, black, battery_feed)
     }
 
     invariant every set: Nodes {
@@ -169,6 +174,9 @@ fn voltages(network: Network, is_link: [Bool]) -> Solution {
   prove volts == spread(solved.volts, groups)
   Solution { scale: solved.scale * common_kilohms, volts }
 }
+
+// For each node, the one that stands for its group.
+pub type Groups = [Int; node_count]
 
 pub fn linked_groups(branches: [Branch], is_link: [Bool]) -> Groups {
   proved require is_link.size == branches.size

@@ -1,12 +1,12 @@
 // Gets from a circuit's resistors to its reading, by steps in series and in parallel.
 import ./circuit { Branch, Place, node_count }
+import ./cuts { Nodes }
 import ./fraction { Fraction }
 import ./laws { Flow, Network, battery_kilohms, battery_volts, drop_across }
 import ./physics { obeys_laws }
 import ./proofs/currents as kirchhoff { crossing }
-import ./proofs/elimination { Nodes }
-import ./proofs/groups as grouping { Groups }
-import ./solver { linked_groups }
+import ./proofs/groups as grouping
+import ./solver { Groups, linked_groups }
 
 part proofs/steps
 

@@ -1,10 +1,9 @@
 // Which voltages the laws settle. The solver gives every node one, even a node that's floating.
 import ./circuit { Branch, Node }
-import ./cuts { node_sets }
+import ./cuts { Nodes, node_sets }
 import ./fraction { Fraction }
 import ./laws { Flow, Network, drop_across }
 import ./physics { drop, is_possible, obeys_laws }
-import ./proofs/elimination { Nodes }
 
 part proofs/floating
 

@@ -1,8 +1,8 @@
 // What nodal's equations mean, and how each conductance and feed changes that. None of this runs.
 import ../circuit { node_count }
-import ./elimination {
-  Nodes, Rows, column_of, fed, is_cut_off, is_network, out_of, total, vector_of,
-}
+import ../cuts { Nodes }
+import ../nodal { Rows }
+import ./elimination { column_of, fed, is_cut_off, is_network, out_of, total, vector_of }
 import ./matrix { Vector }
 import ./stage { conductances }
 

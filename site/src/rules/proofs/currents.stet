@@ -1,9 +1,10 @@
 // Kirchhoff's law for sets of nodes. The solver first balances each set that no link leaves, and
 // then has the links balance each node. None of this runs.
 import ../circuit { Branch, Node, node_count }
+import ../cuts { Nodes }
 import ../laws { Flow, Network }
 import ../physics { is_balanced, leaving, obeys_battery, parts_follow_guess }
-import ./elimination { Nodes, out_of }
+import ./elimination { out_of }
 
 pub spec fn across(set: Nodes, from: Node, to: Node, current: Int) -> Int {
   out_of(set, Int(from), Int(to), current)

@@ -1,12 +1,9 @@
 // What holds at each stage of nodal's elimination. Taking a node out of a network of conductances
 // leaves a smaller network, whose numbers are fractions over `scale`. None of this runs.
 import ../circuit { node_count }
+import ../cuts { Nodes }
+import ../nodal { Rows }
 import ./matrix { Vector }
-
-pub type Rows = [[Int; node_count + 1]; node_count]
-
-// Says of each node whether it's in the set.
-pub type Nodes = [Bool; node_count]
 
 pub spec fn column_of(rows: Rows, column: Int) -> Vector {
   require 0 <= column <= node_count

@@ -1,14 +1,12 @@
 // Solving each group of linked nodes as one gives a flow that lacks only the links' currents. None
 // of this runs.
 import ../circuit { Branch, node_count }
+import ../cuts { Nodes }
 import ../laws { Flow, Network }
 import ../nodal { Solution }
 import ../physics
+import ../solver { Groups }
 import ./currents { across, holds_its_links, lacks_only_links }
-import ./elimination { Nodes }
-
-// For each node, the one that stands for its group.
-pub type Groups = [Int; node_count]
 
 pub spec fn are_nodes(groups: Groups) -> Bool {
   every node in 0..node_count { 0 <= groups[node] < node_count }

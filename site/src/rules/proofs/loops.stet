@@ -1,7 +1,7 @@
 // The solver sends no current round a loop. None of this runs.
 import ../circuit { Branch, node_count }
-import ../laws { Flow }
-import ../physics { Heights, parts_follow_guess, runs_down }
+import ../laws { Flow, Heights }
+import ../physics { parts_follow_guess, runs_down }
 
 // Resistors' currents run down the voltages, and links' currents run down `shares`.
 pub proof fn has_no_loop(branches: [Branch], is_link: [Bool], flow: Flow, shares: Heights) {

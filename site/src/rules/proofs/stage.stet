@@ -1,9 +1,11 @@
 // The invariant of nodal's elimination. At each stage the rows are a network, nothing has been
 // rounded, and the numbers are too small to overflow. None of this runs.
 import ../circuit { node_count }
+import ../cuts { Nodes }
+import ../nodal { Rows }
 import ./elimination {
-  Nodes, Rows, column_of, crossed, feed_is_fair, has_fair_feeds, including, is_fed_fairly,
-  is_network, is_step, nodes_from, step_keeps_feeds_fair,
+  column_of, crossed, feed_is_fair, has_fair_feeds, including, is_fed_fairly, is_network, is_step,
+  nodes_from, step_keeps_feeds_fair,
 }
 import ./matrix { Matrix, Vector, exchange }
 
