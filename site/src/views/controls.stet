@@ -1,4 +1,5 @@
-// The buttons below the bench, which set up a hookup and take its reading.
+// The buttons below the bench, which set up a hookup, take its reading and give a hint, and the
+// caption that says what the reading means.
 import icons { Icon }
 import ../rules/fraction { Fraction }
 import ../rules/hookup { Clip, spans, terminals }
