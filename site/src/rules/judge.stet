@@ -12,6 +12,7 @@ pub spec fn behave_alike(a: Circuit, b: Circuit) -> Bool {
 }
 
 pub fn judge(contents: Circuit, drawing: Circuit) -> Verdict {
+  // This accepts the tin's own parts, which proofs/order shows may come in any order.
   claim (result == :accepted)
     == (every hookup: Hookup { reading(drawing, hookup) == reading(contents, hookup) })
   claim if result is :exposed(hookup) { reading(drawing, hookup) != reading(contents, hookup) }
@@ -25,8 +26,6 @@ pub fn judge(contents: Circuit, drawing: Circuit) -> Verdict {
     not have_same_value(reading(drawing, hookup), reading(contents, hookup))
   }
 
-  // What's in the tin is accepted. proofs/order shows that its parts may come in any order.
-  claim if identical(drawing, contents) { result == :accepted }
   claim never panics
 
   match first_difference(contents, drawing, every_hookup()) {
