@@ -1,26 +1,41 @@
 # Four Terminals, One Sealed Tin
 
-A puzzle for anyone who's learning circuits. Each of twelve tins hides a few resistors, diodes and
-wires, and comes with a list of what might be inside.
+This is a puzzle for anyone who's learning circuits. It gives practice in working out what's in a
+circuit from a few well-chosen measurements. Each of twelve tins has four brass terminals, hides
+some resistors, diodes and wires, and comes with a list of what might be inside.
 
-1. **Measure.** Drag the red and black clips to two terminals, bridge others with the two spare
-   leads, and take a reading. The notebook counts the circuits that still fit.
-2. **Draw** a circuit that explains the readings. The notebook checks it against each one.
-3. **Pry** off the lid, and watch the current run through the tin and your drawing side by side.
+You clip a battery and a meter to two terminals, bridge others with spare leads if you like, and take
+readings. Then you draw a circuit that explains them, and pry off the lid to see whether you were
+right. "Show the working" gives the voltages, the currents and the sum behind a reading, and Hint
+helps if you're stuck.
 
-Turn on **Show the working** to see the voltages, the currents and the sum behind a reading. If
-you're stuck, **Hint** sets up a telling hookup, or with enough readings puts part of the drawing
-right.
+The page has no server. It's written in Stet, whose pages are experimental, and it has been tried
+only in Chromium. It's [proved](#whats-proved) that a reading is the only one that the parts' laws
+allow, and that a drawing is accepted just when it behaves like the tin. That the laws are written
+down rightly, and all that the page shows and saves, are [only tested](#whats-only-tested).
 
-A right drawing earns a star, with another for keeping to par and a third for taking no hints. An
-opened tin can be swapped for a fresh batch. Your work is kept in the browser.
+## Running it
 
-    stet run --watch                  # serves it at http://127.0.0.1:8080
-    stet prove --thorough
-    stet test --thorough --scripts    # needs Node 22.15 or later, Python 3 and Chromium
-    stet release                      # writes the site to site/dist
+You need Stet, and Node 22.15 or later. Run this in the project's top folder:
 
-It's written in Stet, whose pages are experimental. It has been tried only in Chromium.
+    stet run --watch
+
+Here's a first game, in a browser that has no saved work.
+
+1. Open http://127.0.0.1:8080. The first tin is Peppermints, and its slip says that it holds exactly
+   one of three resistors. The red clip is on A.
+2. In the row of buttons marked "Black −", press **D**. Then press **Take a reading**. The page says
+   "4 mA: from red to black, the tin acts like 2 kΩ." The notebook says "You have all the readings
+   that you need."
+3. Under "Your drawing", press **2 kΩ**, and then the **+** between A and D.
+4. Press **Pry off the lid**. The verdict is "That's it, part for part!", with three stars: "Solved",
+   "Within par" and "No hints". The Shelf button now shows "★ 3 of 36".
+
+These commands check a change, and build the site. The tests also need Python 3 and Chromium.
+
+    stet prove --thorough             # This proves the claims.
+    stet test --thorough --scripts    # This runs all the tests.
+    stet release                      # This writes the site to site/dist.
 
 ## The rules
 
@@ -219,36 +234,38 @@ The other proofs are about calls that return.
 
 ## What's only tested
 
-- That the laws are written down rightly, with each place's two ends and each diode's direction.
-  Readings are compared with some worked out by hand, and with a separate floating-point simulation
-  of nearly ideal parts.
-- That a tin's listing has each circuit that its list of parts allows, once, and no others. All
-  twelve are compared with a plain listing.
-- That batch 1 of each tin is in its listing and has no part that can't be detected, and that
-  batches never run out.
-- That a sum follows the wiring, uses each resistor that carries current just once, joins the ends
-  of just the wires, leads and diodes that it should, and says "bridge" only if no order of steps
-  would do. Generated circuits are checked against a model that tries every order. Their voltages
-  and currents are compared with two more models, which use other methods.
-- That the same parts give the same working in any order, and that the moving dots agree with it.
-- That the rest of the page, and the working in particular, keeps a sealed tin's secret as the meter
-  does. Two sealed tins with the same notebook are compared on screen.
-- Par and the choice of hookups to hint at, by playing out every circuit that each tin's list allows.
-  That such a hint always rules something out is also tested on generated circuits.
-- That hints for the drawing lead to the nearest circuit, and take the places in the order given
-  above. That pressing Hint records its price, and leaves the bench and the tool alone. Two tins that
-  behave alike are seen to get the same hints.
-- Recording and saving work, against a plain model of two tins, and reading a damaged save,
-  including one that's cut short at any byte. That work outlasts a crash was tried by hand.
-- All that the page shows and does, including the drawing tools, Undo, the questions before prying,
-  Hint's price, tip, note and mark, that the notebook shows every line, the moving dots, dragging,
-  touch, the keys, two tabs and a phone's width. So are the working's words, its switch, and that it
-  fits and moves nothing at widths of 390, 1024 and 1366.
-- That Hint's note is in sight and out of the way, in six sizes of window, and that a second tap
-  leaves the verdict on screen, in five.
-- That the page can be seen in forced colors. test/forced_colors.py compares screenshots in both
-  high-contrast themes, and in automatic dark mode with a dark system theme, with ordinary ones. The
-  themes are emulated.
+These are checked by tests, and aren't proved.
+
+- The laws are written down rightly, with each place's two ends and each diode's direction. Readings
+  are compared with some worked out by hand, and with a separate floating-point simulation of nearly
+  ideal parts.
+- A tin's listing has each circuit that its list of parts allows, once, and no others. All twelve are
+  compared with a plain listing.
+- Batch 1 of each tin is in its listing and has no part that can't be detected, and batches never run
+  out.
+- A sum follows the wiring, uses each resistor that carries current just once, joins the ends of just
+  the wires, leads and diodes that it should, and says "bridge" only if no order of steps would do.
+  Generated circuits are checked against a model that tries every order. Their voltages and currents
+  are compared with two more models, which use other methods.
+- The same parts give the same working in any order, and the moving dots agree with it.
+- The rest of the page, and the working in particular, keeps a sealed tin's secret as the meter does.
+  Two sealed tins with the same notebook are compared on screen.
+- Par and the choice of hookups to hint at are tested by playing out every circuit that each tin's
+  list allows. Such a hint always rules something out, which is also tested on generated circuits.
+- Hints for the drawing lead to the nearest circuit, and take the places in the order given above.
+  Pressing Hint records its price, and leaves the bench and the tool alone. Two tins that behave
+  alike are seen to get the same hints.
+- Recording and saving work are compared with a plain model of two tins. Damaged saves are read,
+  including one that's cut short at any byte. That work outlasts a crash was only tried by hand.
+- Page tests cover what the page shows and does. That includes the drawing tools, Undo, the questions
+  before prying, Hint's price, tip, note and mark, every line of the notebook, the moving dots,
+  dragging, touch, the keys, two tabs and a phone's width. They also cover the working's words and
+  its switch, and see that it fits and moves nothing at widths of 390, 1024 and 1366.
+- Hint's note is in sight and out of the way in six sizes of window, and a second tap leaves the
+  verdict on screen in five.
+- The page can be seen in forced colors. test/forced_colors.py compares ordinary screenshots with
+  those in both high-contrast themes, and in automatic dark mode with a dark system theme. The themes
+  are emulated.
 
 ## Limits
 
@@ -265,21 +282,33 @@ The other proofs are about calls that return.
 
 ## The code
 
-- site/src/rules has the rules, with no state or views. Start with circuit, hookup, solver and
-  judge. physics has the laws as mathematics, and the proof that they allow one reading. family
-  sorts circuits into ten families by their readings, and shelf takes batches from each in turn.
-  working puts together what voltages, sharing and sum work out from one of the solver's flows.
-  deduction has the hints for hookups, and correction those for the drawing.
-- site/src/rules/proofs has the longer proofs, and none of it runs. alike shows that alike hookups
-  read alike, and order that the order of drawing doesn't matter. floating is about the working's
+The program is in site/src.
+
+- **rules/** has the rules, with no state or views. Start with circuit, hookup, solver and judge.
+  physics has the laws as mathematics, and the proof that they allow one reading. family sorts
+  circuits into ten families by their readings, and shelf takes batches from each in turn. working
+  puts together what voltages, sharing and sum work out from one of the solver's flows. deduction
+  has the hints for hookups, and correction those for the drawing. progress has the stars and the
+  work on each tin, and save_text reads them from a save.
+- **rules/proofs/** has the longer proofs, and none of it runs. alike shows that alike hookups read
+  alike, and order that the order of drawing doesn't matter. floating is about the working's
   voltages, loops, balancing and settling about its currents, and steps about its sum. The rest show
   that the solver returns: matrix, elimination, stage and building that the equations are solved
   exactly, groups and currents that each guess is worked out rightly, and guesses that one of them
   is right. They rely on five nodes and at most twelve branches.
-- site/src/session.stet has the page's state, and site/src/views draws it.
-- test has a script that drives Chromium itself, since a page test can't force colors.
+- **session.stet** has the tin in hand, and **session/** has the rest of the page's state and the
+  changes to it. saving keeps the work in the browser, measuring has the hookup, sketching has the
+  tools and Undo, hints has Hint, and tins chooses, pries and swaps a tin.
+- **views/** draws the page, and each view's style sheet is beside it. A button that would replace or
+  cover the verdict has to be verdict_guard's GuardedButton. The colors that must match are named in
+  site/style.css, and site/forced_colors.css has all the rules for high-contrast themes.
 
-It uses Stet's look, icons, dialogs, toasts, tooltips, shortcuts, floating panel, data table and
-undo. The shelf is a dialog in place of widgets/tabs or widgets/menus, since it's a grid of twelve
+A module's tests are beside it, so Hint's are in session/hints.tests. games.tests plays whole games,
+and tabs.tests has two tabs share their work. The page tests take their steps from student.tests,
+and from spots.tests when they go by a spot in the window. The folder test, at the project's top, has
+a script that drives Chromium itself, since a page test can't force colors.
+
+The page uses Stet's look, icons, dialogs, toasts, tooltips, shortcuts, floating panel, data table
+and undo. The shelf is a dialog in place of widgets/tabs or widgets/menus, since it's a grid of twelve
 pictures and they move along a single row or list. A hint's note is a floating panel in place of a
 toast, since on a phone toasts pile up over the button that's being pressed.

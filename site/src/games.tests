@@ -1,10 +1,23 @@
 // Whole games, from the shelf to the stars and on to the next batch.
 import test_tabs { BrowserTab, css, open_tab }
 import ./student {
-  draw, open_tin, pry, pry_and_replace, pry_anyway, read_hints_until_enough, take_down,
+  click_each, draw, open_tin, pry, pry_and_replace, pry_anyway, read_hints_until_enough, take_down,
 }
 
 with test_tabs
+
+test "README.md's example wins three stars on Peppermints" {
+  tab = open_tab("/")
+  expect tab.is_visible("Exactly 1 of these")
+  click_each(tab, ["Put the black clip on D", "Take a reading"])
+  expect tab.is_visible("4 mA: from red to black, the tin acts like 2 kΩ.")
+  expect tab.is_visible("You have all the readings that you need.")
+  draw(tab, "2 kΩ", ["A and D"])
+  pry(tab)
+  expect tab.is_visible("That's it, part for part!")
+  expect tab.texts(css(".earned")) == ["Solved", "Within par", "No hints"]
+  expect tab.texts(css(".total")) == ["★ 3 of 36"]
+}
 
 fn draw_first_treacle(tab: BrowserTab) {
   draw(tab, "3 kΩ", ["A and D"])
