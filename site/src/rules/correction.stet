@@ -111,7 +111,12 @@ pub proof fn ten_hints_are_enough(
   }
 
   if deduce(listed, notebook) returns deduced and is_settled(deduced.suspects) {
-    hints_run_out(drawing, answers_among(deduced.suspects), 10)
+    answers = answers_among(deduced.suspects)
+
+    // The tin is like one of the suspects, and they all behave alike.
+    prove deduced.suspects.any(it => behave_alike(it, contents))
+    prove not answers.is_empty() and (every it in answers { behave_alike(it, contents) })
+    hints_run_out(drawing, answers, 10)
   }
 }
 
